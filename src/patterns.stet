@@ -1,0 +1,64 @@
+// A hat's pattern, and the stitch counts that come of knitting it.
+import ./rounds { Count, Round, max_count }
+
+pub type Seam = flat | raised
+
+// How the top is closed. A finish that `pairs` joins half of the stitches to the other half.
+pub table Finish        | pairs: Bool | seam: Seam? {
+  gather                | false       | none
+  graft                 | true        | none
+  whip_stitch           | false       | :flat
+  three_needle_bind_off | true        | :raised
+}
+
+// A round that's worked many times is shared, and not copied.
+pub type Rounds = List<Frozen<Round>> where 1 <= it.size <= max_count
+
+// A hat that's knitted from the brim up.
+pub data Pattern { cast_on: Count, rounds: Rounds, finish: Finish }
+
+// Why the knitting can't go on.
+pub type Snag =
+  | uneven      // The next round can't use exactly the stitches that are left.
+  | too_many    // The next round would leave more than `max_count`.
+  | odd_finish  // The finish pairs the stitches, and one would be left over.
+
+// How far the knitting gets. `counts[0]` is the cast-on, and `counts[n]` is what round n leaves.
+pub data Progress { counts: List<Count>, snag: Snag? } where counts.size >= 1
+
+pub fn Progress.rounds_done(self) -> Int { @counts.size - 1 }
+pub fn Progress.stitches_left(self) -> Count { @counts[@counts.size - 1] }
+
+// Whether each count is what its round makes of the count before it.
+pub spec fn Pattern.gives(self, counts: [Count]) -> Bool {
+  counts.size <= @rounds.size + 1
+    and every at in 1..counts.size { @rounds[at - 1].work(counts[at - 1]) == counts[at] }
+}
+
+// Knits the pattern on `cast_on` stitches, which needn't be the number that it was written for.
+pub fn Pattern.follow(self, cast_on: Count) -> Progress {
+  spec done = result.rounds_done()
+  spec left = result.stitches_left()
+
+  claim result.counts[0] == cast_on and @gives(result.counts)
+
+  // It stops only for the reason that it gives.
+  claim match result.snag {
+    none => done == @rounds.size and (left % 2 == 0 or not @finish.pairs)
+    some(:uneven) => done < @rounds.size and @rounds[done].work(left) is none
+    some(:too_many) => done < @rounds.size and @rounds[done].work(left) is some(n) and n > max_count
+    some(:odd_finish) => done == @rounds.size and left % 2 == 1 and @finish.pairs
+  }
+
+  var counts: List<Count> = [cast_on], stitches = cast_on
+  for at, round in @rounds {
+    invariant counts.size == at + 1 and counts[0] == cast_on and counts[at] == stitches
+    invariant @gives(counts)
+
+    made = round.work(stitches) else return Progress { counts, snag: :uneven }
+    stitches = Count.of(made) else return Progress { counts, snag: :too_many }
+    counts.push(stitches)
+  }
+
+  Progress { counts, snag: if @finish.pairs and stitches % 2 == 1 { :odd_finish } else { none } }
+}
