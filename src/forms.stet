@@ -1,0 +1,93 @@
+// The `name: value` lines that patterns, yarns and hospitals' rules are all written in.
+import unicode
+import ./rounds { Count, max_count }
+
+// What's wrong with a form, in words for whoever wrote it.
+pub data Mistake { message: Text, line: Int? = none }
+
+pub Mistake is Shown {
+  fn text(self) -> Text {
+    if @line is some(line) { "line {line}: {@message}" } else { @message }
+  }
+}
+
+pub fn mistake(message: Str) -> Mistake { Mistake { message } }
+
+// One line. In `Size Newborn: 12-13 in`, the key is "size" and the label is "Newborn". The key and
+// the value are in lower case.
+pub data Entry { line: Int, key: Text, label: Text, value: Text }
+
+// Reads the entry's value, and puts its line number on any mistake.
+pub fn Entry.read<T: Owned>(self, reader: fn(Str) -> T fails Mistake) -> T {
+  reader(@value) catch e { fail Mistake { ..e, line: @line } }
+}
+
+pub type Form { entries: List<Entry> }
+
+// Each of `keys` may appear once. Those in `labeled` take a label, and may appear many times.
+pub fn Form.new(text: Str, keys: [Str], labeled: [Str] = []) -> Form {
+  var entries = List<Entry>()
+  for index, typed in text.trim_prefix("\u{feff}").lines() {
+    line = tidy(typed)
+    if line.is_empty() or line.starts_with("#") { continue }
+
+    entry = read_entry(index + 1, line, keys, labeled)
+    if entry.label.is_empty() and entries.any(other => other.key == entry.key) {
+      fail Mistake { line: entry.line, message: "'{entry.key}' is given twice" }
+    }
+
+    entries.push(entry)
+  }
+
+  Form { entries }
+}
+
+// Text that's pasted from a document often has odd spaces and dashes.
+fn tidy(line: Str) -> Text { unicode.words(line).join(" ").replace("–", "-") }
+
+fn read_entry(line: Int, text: Str, keys: [Str], labeled: [Str]) -> Entry {
+  (head, some(tail)) = text.cut(':') else fail Mistake { line, message: "expected 'name: value'" }
+  name = head.trim()
+  key = name.lower_ascii()
+  value = tail.trim().lower_ascii()
+  if value.is_empty() {
+    fail Mistake { line, message: "there's nothing after the colon" }
+  }
+
+  if keys.has(key) { return Entry { line, key, label: "", value } }
+
+  if name.cut(' ') is (word, some(label)) and labeled.has(word.lower_ascii()) {
+    return Entry { line, key: word.lower_ascii(), label, value }
+  }
+
+  known = keys.map(each => "'{each}'") + labeled.map(each => "'{each} ...'")
+  fail Mistake { line, message: "'{name}' isn't one of {known.join(", ")}" }
+}
+
+pub fn Form.optional<T: Owned>(self, key: Str, reader: fn(Str) -> T fails Mistake) -> T? {
+  entry = try @entries.first_where(entry => entry.key == key)
+  entry.read(reader)
+}
+
+pub fn Form.required<T: Owned>(self, key: Str, reader: fn(Str) -> T fails Mistake) -> T {
+  @optional(key, reader) else fail mistake("there's no '{key}:' line")
+}
+
+// The entries that have a label, in order.
+pub fn Form.labeled(self) -> List<Entry> { @entries.filter(entry => not entry.label.is_empty()) }
+
+pub fn read_count(text: Str) -> Count {
+  if text.parse_digits(10) is some(number) and Count.of(number) is some(count) { return count }
+  fail mistake("expected a whole number from 1 to {max_count.with_commas()}, but found '{text}'")
+}
+
+// Splits "3-8" into its ends. A lone "3" is both.
+pub fn range_ends(text: Str) -> (Str, Str) {
+  (low, high) = text.cut('-')
+  (low.trim(), (high else low).trim())
+}
+
+// The form of a name that's looked up, so that "Pom-Pom" and "pom pom" are both "pompom".
+pub fn name_key(name: Str) -> Text {
+  name.lower_ascii().replace(" ", "").replace("-", "").replace("_", "")
+}
