@@ -1,0 +1,67 @@
+// The round with its counted repeats written out, and stars around the uncounted one.
+fn written_out(text: Str) -> Text {
+  round = read_round(text) catch e { return e.message }
+  names = [round.opening, round.repeat, round.closing].map(
+    run => run.stitches.map(stitch => "{stitch.name}").join(" ")
+  )
+  if round.repeat.stitches.is_empty() { names[0] } else { names.join("*") }
+}
+
+expect written_out(each("knit", "k", "knit.", "knit to end", "k around", "*k1*")) == "*k*"
+expect written_out("purl to end of round") == "*p*"
+expect written_out("k2, purl 2, sl1, slip 1, yo, m1, k2tog") == "k k p p sl sl yo m1 k2tog"
+expect written_out("ssk, knit to last 2 sts, k2tog") == "ssk*k*k2tog"
+expect written_out("k1, *k1, p1; rep from * to last st, yo, k1") == "k*k p*yo k"
+expect written_out("(p1, [k1, yo] x2) twice, k1") == "p k yo k yo p k yo k yo k"
+
+test "every way to write a repeat means the same" {
+  text = each(
+    "*k2, k2tog*",
+    "*k2 k2tog* to end",
+    "*k2, k2tog; repeat from * to end.",
+    "*k2, k2tog, rep from *",
+    "(k2, k2tog) around",
+    "*(k1) 2 times, k2tog*",
+  )
+  expect written_out(text) == "*k k k2tog*"
+}
+
+test "every stitch can be read by its name" {
+  stitch = each(Stitch.all)
+  text = if stitch is :k | :p | :sl { "{stitch.name}1" } else { "{stitch.name}" }
+  expect read_round(text).opening.stitches == [stitch]
+}
+
+test "what isn't understood is refused" {
+  expect written_out("k2, c4f") == "expected a stitch at 'c4f'"
+  expect written_out("k4tog") == "expected a stitch at 'k4tog'"
+  expect written_out("k2p2") == "expected a stitch at 'k2p2'"
+  expect written_out("k2 tog") == "expected a stitch at 'tog'"
+  expect written_out("yo2") == "expected a stitch at 'yo2'"
+  expect written_out("k, k2tog") == "expected a count, or 'to end' at ', k2tog'"
+  expect written_out("(k1, p1)") == "expected a count such as '4 times', or 'to end' at the end"
+  expect written_out("*k1; repeat from * 4 times") == "expected a stitch at '4 times'"
+  expect written_out("k0") == "expected a whole number from 1 to 10,000, but found '0'"
+  expect written_out(".") == "the round has no stitches"
+}
+
+test "a repeat has to have one meaning" {
+  expect written_out(each("*k1, p1", "(k1")) == "a bracket or a * is never closed"
+  expect written_out(each("**", "() twice")) == "a repeat has no stitches"
+  expect written_out("*yo, m1*") == "the repeat would never end"
+  expect written_out("*k1*, *p1*") == "only one repeat in a round can go uncounted"
+  expect written_out("(knit to end) twice") == "a repeat in another needs a count"
+}
+
+test "the rest of a round uses just what the repeat leaves" {
+  expect written_out("knit to last 3 sts, k2tog")
+    == "the repeat leaves 3 stitches, but the rest of the round uses 2"
+  expect written_out("*k1* to end, p1")
+    == "the repeat leaves 0 stitches, but the rest of the round uses 1"
+}
+
+test "a short line can't fill the memory or the stack" {
+  expect read_round("(k100) 100 times").opening.uses == 10_000
+  expect written_out("((k10000) x10000) x10000") == "the round has more than 10,000 stitches"
+  expect written_out("(".repeat(100_000)) == "the brackets go too deep"
+}
