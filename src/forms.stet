@@ -87,6 +87,18 @@ pub fn range_ends(text: Str) -> (Str, Str) {
   (low.trim(), (high else low).trim())
 }
 
+// Finds the choice that `text` names.
+pub fn read_choice<T: Copy + Owned>(text: Str, choices: [T], name_of: fn(T) -> Text) -> T {
+  if choices.first_where(choice => name_key(name_of(choice)) == name_key(text)) is some(found) {
+    return found
+  }
+
+  fail mistake("'{text}' isn't one of {choices.map(choice => spaced(name_of(choice))).join(", ")}")
+}
+
+// A case's name as people write it.
+pub fn spaced(name: Str) -> Text { name.replace("_", " ") }
+
 // The form of a name that's looked up, so that "Pom-Pom" and "pom pom" are both "pompom".
 pub fn name_key(name: Str) -> Text {
   name.lower_ascii().replace(" ", "").replace("-", "").replace("_", "")

@@ -1,0 +1,41 @@
+fn with_rounds(lines: Str) -> Pattern { read_pattern("cast on: 8\n{lines}\nfinish: gather") }
+
+fn complaint(lines: Str) -> Text {
+  _ = with_rounds(lines) catch e { return "{e}" }
+  "no complaint"
+}
+
+test "a range of rounds counts each of them" {
+  pattern = with_rounds("Rounds 1-3: k2tog, knit to end\nRound 4: purl")
+  expect pattern.follow(pattern.cast_on).counts == [8, 7, 6, 5, 5]
+}
+
+test "earlier rounds are repeated in turn, and the last turn may be cut short" {
+  pattern = with_rounds("round 1: *kfb*\nrounds 2-3: *k2tog*\nrounds 4-8: repeat rounds 1-2")
+  expect pattern.follow(8).counts == [8, 16, 8, 4, 8, 4, 8, 4, 8]
+  expect with_rounds("round 1: *kfb*\nround 2: repeat round 1").follow(8).counts == [8, 16, 32]
+}
+
+test "rounds are numbered from 1, with no gap or overlap" {
+  expect complaint("") == "there's no 'round 1:' line"
+  expect complaint("round 2: knit") == "line 2: round 1 should come next"
+  expect complaint("rounds 1-4: knit\nrounds 4-6: purl") == "line 3: round 5 should come next"
+  expect complaint("round 1: knit\nrounds 2-1: purl") == "line 3: '2-1' runs backward"
+}
+
+test "only earlier rounds can be repeated, and all of them at least once" {
+  expect complaint("round 1: repeat round 1") == "line 2: round 1 hasn't been knitted yet"
+  expect complaint("rounds 1-2: knit\nround 3: repeat rounds 1-2")
+    == "line 3: there isn't room to repeat 2 rounds"
+}
+
+expect complaint("round 1: knit\nround 2: k2, c4f") == "line 3: expected a stitch at 'c4f'"
+
+test "the finish is read by its name" {
+  start = "cast on: 8\nround 1: knit\nfinish: "
+  expect read_pattern(start + "Three-needle bind-off").finish == :three_needle_bind_off
+  expect read_pattern(start + "glue") fails Mistake {
+    message: "'glue' isn't one of gather, graft, whip stitch, three needle bind off",
+    line: some(3),
+  }
+}
