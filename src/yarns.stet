@@ -1,0 +1,72 @@
+// A knitter's yarn and gauge, and the size of the fabric that they make.
+import ./fibers { Fiber }
+import ./rounds { Count, max_count }
+
+pub type Inches = Decimal(2)
+pub type Gauge = Decimal(2)
+pub type Percent = Decimal(2)
+
+pub type PerInch = Gauge where 0 < it <= Gauge(max_count)
+pub type Portion = Percent where 0 < it <= 100
+pub type Stretch = Percent where 0 <= it <= Percent(max_count)
+
+// It's negative for a yarn that grows in the wash.
+pub type Shrinkage = Percent where -Percent(max_count) <= it < 100
+
+// 100% in a Percent's units.
+const whole = 10_000
+
+pub data Share { fiber: Fiber, portion: Portion }
+
+// Nothing is left out, so no fiber can hide.
+pub type Contents = List<Share> where it.sum(share => share.portion.units) == whole
+
+// The gauge is from before washing. The optional fields are for what she measured on a swatch.
+pub data Yarn {
+  contents: Contents,
+  stitches_per_inch: PerInch,
+  rounds_per_inch: PerInch? = none,
+  shrinkage: Shrinkage? = none,
+  stretch: Stretch? = none,
+}
+
+// Knitting that has been washed. Its measurements are rounded to the nearest hundredth of an inch.
+pub data Fabric {
+  stitches_per_inch: PerInch,
+  rounds_per_inch: PerInch?,
+  shrinkage: Shrinkage,
+  stretch: Stretch,
+}
+
+// What she didn't measure is estimated from the fibers.
+pub fn Yarn.fabric(self) -> Fabric {
+  Fabric {
+    stitches_per_inch: @stitches_per_inch,
+    rounds_per_inch: @rounds_per_inch,
+    shrinkage: @shrinkage else @blend(fiber => fiber.shrinkage),
+    stretch: @stretch else @blend(fiber => fiber.stretch),
+  }
+}
+
+// The average of a percentage over the fibers, weighted by how much there is of each.
+fn Yarn.blend(self, percent_of: fn(Fiber) -> u8) -> Percent {
+  total = @contents.sum(share => share.portion.units * Int(percent_of(share.fiber)))
+  Percent.units(total).div(100, :half_up)
+}
+
+pub fn Fabric.width(self, stitches: Count) -> Inches {
+  Inches.units(stitches * (whole - @shrinkage.units)).div(@stitches_per_inch.units, :half_up)
+}
+
+pub fn Fabric.stretched_width(self, stitches: Count) -> Inches {
+  scaled = stitches * (whole - @shrinkage.units) * (whole + @stretch.units)
+  Inches.units(scaled).div(@stitches_per_inch.units * whole, :half_up)
+}
+
+pub fn Fabric.height(self, rounds: Count) -> Inches {
+  scaled = Inches.units(rounds * (whole - @shrinkage.units))
+  if @rounds_per_inch is some(measured) { return scaled.div(measured.units, :half_up) }
+
+  // A knit stitch is about three quarters as tall as it's wide.
+  (scaled * 3).div(@stitches_per_inch.units * 4, :half_up)
+}
