@@ -12,3 +12,4 @@ round 35: *k2, k2tog*
 round 36: *k1, k2tog*
 round 37: *k2tog*
 finish: gather
+decorations: none

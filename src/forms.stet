@@ -87,6 +87,11 @@ pub fn range_ends(text: Str) -> (Str, Str) {
   (low.trim(), (high else low).trim())
 }
 
+// Reads a list with commas between its items, or the word "none".
+pub fn read_list<T: Owned>(text: Str, read_item: fn(Str) -> T fails Mistake) -> List<T> {
+  if text == "none" { [] } else { text.split(',').map(item => read_item(item.trim())) }
+}
+
 // Finds the choice that `text` names.
 pub fn read_choice<T: Copy + Owned>(text: Str, choices: [T], name_of: fn(T) -> Text) -> T {
   if choices.first_where(choice => name_key(name_of(choice)) == name_key(text)) is some(found) {

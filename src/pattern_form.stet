@@ -1,11 +1,12 @@
 // Reads a pattern from its text. README.md describes the format.
-import ./forms { Form, Mistake, mistake, range_ends, read_choice, read_count }
+import ./decorations { read_decoration }
+import ./forms { Form, Mistake, mistake, range_ends, read_choice, read_count, read_list }
 import ./notation
-import ./patterns { Finish, Pattern }
+import ./patterns { Finish, Pattern, Seam }
 import ./rounds { Count, Round }
 
 pub fn read_pattern(text: Str) -> Pattern fails Mistake {
-  form = Form(text, ["cast on", "finish"], labeled: ["round", "rounds"])
+  form = Form(text, ["cast on", "finish", "seams", "decorations"], labeled: ["round", "rounds"])
   cast_on = form.required("cast on", read_count)
 
   var rounds = List<Frozen<Round>>()
@@ -14,7 +15,14 @@ pub fn read_pattern(text: Str) -> Pattern fails Mistake {
   }
 
   if rounds.is_empty() { fail mistake("there's no 'round 1:' line") }
-  Pattern { cast_on, rounds, finish: form.required("finish", read_finish) }
+  Pattern {
+    cast_on,
+    rounds,
+    finish: form.required("finish", read_finish),
+    other_seams: form.optional("seams", value => read_list(value, read_seam)) else [],
+    // This is required, so that a pompom isn't passed just because nobody thought to mention it.
+    decorations: form.required("decorations", value => read_list(value, read_decoration)),
+  }
 }
 
 // Returns one Round for each of `numbers`, which have to come straight after `earlier`.
@@ -48,4 +56,5 @@ fn read_span(text: Str) -> (Count, Count) {
   (first, last)
 }
 
+fn read_seam(text: Str) -> Seam { read_choice(text, Seam.all, seam => "{seam.name}") }
 fn read_finish(text: Str) -> Finish { read_choice(text, Finish.all, finish => "{finish.name}") }

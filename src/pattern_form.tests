@@ -1,4 +1,6 @@
-fn with_rounds(lines: Str) -> Pattern { read_pattern("cast on: 8\n{lines}\nfinish: gather") }
+fn with_rounds(lines: Str) -> Pattern {
+  read_pattern("cast on: 8\n{lines}\nfinish: gather\ndecorations: none")
+}
 
 fn complaint(lines: Str) -> Text {
   _ = with_rounds(lines) catch e { return "{e}" }
@@ -33,9 +35,25 @@ expect complaint("round 1: knit\nround 2: k2, c4f") == "line 3: expected a stitc
 
 test "the finish is read by its name" {
   start = "cast on: 8\nround 1: knit\nfinish: "
-  expect read_pattern(start + "Three-needle bind-off").finish == :three_needle_bind_off
+  expect read_pattern(start + "Three-needle bind-off\ndecorations: none").finish
+    == :three_needle_bind_off
   expect read_pattern(start + "glue") fails Mistake {
     message: "'glue' isn't one of gather, graft, whip stitch, three needle bind off",
     line: some(3),
   }
+}
+
+const plain = "cast on: 8\nround 1: knit\nfinish: whip stitch\n"
+
+test "decorations are read however they're spelled, and have to be stated" {
+  expect read_pattern(plain + "decorations: Pom-Poms, button").decorations == [:pompom, :button]
+  expect read_pattern(plain + "decorations: bobble") fails Mistake { line: some(4), .. }
+  expect read_pattern(plain + "decorations: none, bow") fails Mistake { line: some(4), .. }
+  expect read_pattern(plain) fails Mistake { message: "there's no 'decorations:' line", .. }
+}
+
+test "a seam comes from the finish, or is listed" {
+  pattern = read_pattern(plain + "decorations: none")
+  expect pattern.has_seam(:flat) and not pattern.has_seam(:raised)
+  expect read_pattern(plain + "decorations: none\nseams: raised").has_seam(:raised)
 }

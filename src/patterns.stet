@@ -1,4 +1,5 @@
 // A hat's pattern, and the stitch counts that come of knitting it.
+import ./decorations { Decoration }
 import ./rounds { Count, Round, max_count }
 
 pub type Seam = flat | raised
@@ -15,7 +16,33 @@ pub table Finish        | pairs: Bool | seam: Seam? {
 pub type Rounds = List<Frozen<Round>> where 1 <= it.size <= max_count
 
 // A hat that's knitted from the brim up.
-pub data Pattern { cast_on: Count, rounds: Rounds, finish: Finish }
+pub data Pattern {
+  cast_on: Count,
+  rounds: Rounds,
+  finish: Finish,
+  other_seams: List<Seam> = [],  // Those that the finish doesn't make.
+  decorations: List<Decoration> = [],
+}
+
+pub fn Pattern.has_seam(self, seam: Seam) -> Bool { @finish.seam == seam or @other_seams.has(seam) }
+
+// Yarn-overs that come one after another, which make one hole. `round` is where they end.
+pub data Hole { round: Count, yarn_overs: Size }
+
+// The first of the widest holes, on any cast-on.
+pub fn Pattern.widest_hole(self) -> Hole? {
+  // The count carries on from round to round, since the knitting is one spiral.
+  var widest: Hole? = none, yarn_overs = 0
+  for at, round in @rounds {
+    // Two repeats show every way in which the parts of a round can meet.
+    for stitch in round.expand(2) {
+      yarn_overs = if stitch is :yo { yarn_overs + 1 } else { 0 }
+      if yarn_overs > (widest?.yarn_overs else 0) { widest = Hole { round: at + 1, yarn_overs } }
+    }
+  }
+
+  widest
+}
 
 // Why the knitting can't go on.
 pub type Snag =

@@ -37,3 +37,12 @@ test "increases can reach the largest count, but not pass it" {
   expect pattern.follow(5000) == Progress { counts: [5000, 10_000], snag: none }
   expect pattern.follow(5001) == Progress { counts: [5001], snag: :too_many }
 }
+
+test "yarn-overs in a row make one hole, even across repeats and rounds" {
+  expect pattern_of([[:k, :m1, :kfb]]).widest_hole() is none
+  expect pattern_of([[:k], [:yo, :k2tog], [:yo, :k2tog]]).widest_hole()
+    == Hole { round: 2, yarn_overs: 1 }
+  expect pattern_of([[:yo, :k3tog, :yo]]).widest_hole() == Hole { round: 1, yarn_overs: 2 }
+  expect pattern_of([[:k2tog, :yo], [:yo, :k2tog]]).widest_hole()
+    == Hole { round: 2, yarn_overs: 2 }
+}

@@ -2,7 +2,7 @@ import ./pattern_form { read_pattern }
 
 // The last line that's said of a pattern with one round.
 fn last_line(cast_on: Int, round: Str) -> Text {
-  pattern = read_pattern("cast on: {cast_on}\nround 1: {round}\nfinish: graft")
+  pattern = read_pattern("cast on: {cast_on}\nround 1: {round}\nfinish: graft\ndecorations: none")
   describe_progress(pattern, pattern.follow(pattern.cast_on)).lines().last() else ""
 }
 
