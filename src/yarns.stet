@@ -58,7 +58,7 @@ pub fn Fabric.width(self, stitches: Count) -> Inches {
   Inches.units(stitches * (whole - @shrinkage.units)).div(@stitches_per_inch.units, :half_up)
 }
 
-pub fn Fabric.stretched_width(self, stitches: Count) -> Inches {
+pub fn Fabric.stretched_width(self, stitches: Size) -> Inches {
   scaled = stitches * (whole - @shrinkage.units) * (whole + @stretch.units)
   Inches.units(scaled).div(@stitches_per_inch.units * whole, :half_up)
 }

@@ -1,0 +1,25 @@
+import ./samples { hat, worsted }
+
+test "a trace of a forbidden fiber is found, and named once" {
+  policy = Policy { forbidden_fibers: [:wool, :mohair] }
+  pattern = hat(60, "round 1: knit")
+  expect policy.breaches(pattern, worsted("99.98% cotton, 0.01% merino, 0.01% wool"))
+    == [:fiber(:wool)]
+  expect policy.breaches(pattern, worsted("50% cotton, 50% silk")) == []
+}
+
+test "every breach is reported, and nothing that's allowed" {
+  policy = Policy { forbidden_decorations: [:pompom, :button], forbidden_seams: [:raised] }
+  pattern = hat(60, "round 1: knit", "three-needle bind-off", "button, bow, pompom")
+  expect policy.breaches(pattern, worsted())
+    == [:decoration(:pompom), :decoration(:button), :seam(:raised)]
+  expect policy.breaches(hat(60, "round 1: knit", "whip stitch", "bow"), worsted()) == []
+}
+
+test "a hole is measured stretched, and may be just as wide as the limit" {
+  lace = hat(60, "round 1: knit\nround 2: *k2tog, yo, yo, ssk*")
+  expect Policy { holes: each(:allowed, :up_to(0.5)) }.breaches(lace, worsted()) == []
+  expect Policy { holes: each(:forbidden, :up_to(0.49)) }.breaches(lace, worsted())
+    == [:hole(2, 0.5)]
+  expect Policy { holes: :forbidden }.breaches(hat(60, "round 1: *k1, m1*"), worsted()) == []
+}

@@ -1,0 +1,14 @@
+// Patterns and yarns for the other tests.
+import ./pattern_form { read_pattern }
+import ./patterns { Pattern }
+import ./yarn_form { read_yarn }
+import ./yarns { Yarn }
+
+pub fn hat(cast_on: Int, lines: Str, finish: Str = "gather", decorations: Str = "none") -> Pattern {
+  read_pattern("cast on: {cast_on}\n{lines}\nfinish: {finish}\ndecorations: {decorations}")
+}
+
+// In acrylic, a stitch is 0.2 in wide and stretches to 0.25 in, and a round is 0.15 in tall.
+pub fn worsted(contents: Str = "100% acrylic") -> Yarn {
+  read_yarn("contents: {contents}\nstitches per inch: 5")
+}
