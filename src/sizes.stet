@@ -1,0 +1,57 @@
+// A hat's measurements, and the size bands that they're held against.
+import ./patterns { Pattern }
+import ./rounds { Count }
+import ./yarns { Fabric, Inches }
+
+// Both ends are included.
+pub data Span { low: Inches, high: Inches } where low <= high
+
+// What a washed hat of one size has to measure.
+pub data Band { name: Text, around: Span, tall: Span, stretches_to: Inches? = none }
+
+pub data Measurements {
+  brim: Inches,       // Around the cast-on edge.
+  narrowest: Inches,  // Around the narrowest round that has to go over the head.
+  stretched: Inches,  // How far that round stretches.
+  tall: Inches,       // From the brim to the top, with the brim unfolded.
+}
+
+// Estimates the washed hat. Returns none if the pattern can't be knitted on `cast_on` stitches.
+pub fn measure(pattern: Pattern, fabric: Fabric, cast_on: Count) -> Measurements? {
+  claim (result is none) == (pattern.follow(cast_on).snag is not none)
+
+  progress = pattern.follow(cast_on)
+  if progress.snag is not none { return none }
+
+  // The lowest third has to go over the head. Above that, a hat may narrow as it likes.
+  fewest = progress.counts[..=pattern.rounds.size / 3].min() else panic("there's a cast-on")
+  Measurements {
+    brim: fabric.width(cast_on),
+    narrowest: fabric.width(fewest),
+    stretched: fabric.stretched_width(fewest),
+    tall: fabric.height(pattern.rounds.size),
+  }
+}
+
+pub type Miss = too_narrow | too_wide | too_short | too_tall | too_stiff
+
+// Each way in which the hat is outside the band.
+pub fn Band.misses(self, hat: Measurements) -> List<Miss> {
+  var misses = List<Miss>()
+  if min(hat.brim, hat.narrowest) < @around.low { misses.push(:too_narrow) }
+  if max(hat.brim, hat.narrowest) > @around.high { misses.push(:too_wide) }
+  if hat.tall < @tall.low { misses.push(:too_short) }
+  if hat.tall > @tall.high { misses.push(:too_tall) }
+  if @stretches_to is some(head) and hat.stretched < head { misses.push(:too_stiff) }
+  misses
+}
+
+pub fn Band.takes(self, hat: Measurements) -> Bool {
+  claim result
+    == (@around.low <= hat.brim <= @around.high
+      and @around.low <= hat.narrowest <= @around.high
+      and @tall.low <= hat.tall <= @tall.high
+      and if @stretches_to is some(head) { hat.stretched >= head } else { true })
+
+  @misses(hat).is_empty()
+}
