@@ -1,0 +1,26 @@
+import ./samples { hat, newborn, worsted }
+import ./sizes { Span }
+
+const small = Band { name: "small", around: Span { low: 11, high: 13 }, tall: newborn.tall }
+const policy = Policy { forbidden_fibers: [:wool], forbidden_decorations: [:pompom] }
+const hospital = Hospital { bands: [small, newborn], policy }
+
+fn verdict(cast_on: Int, contents: Str = "100% acrylic", decorations: Str = "none") -> Verdict {
+  pattern = hat(cast_on, "rounds 1-37: knit\nround 38: *k2, k2tog*", decorations: decorations)
+  hospital.judge(pattern, worsted(contents)).verdict
+}
+
+test "a hat qualifies for each size that it fits" {
+  expect verdict(56) == :qualifies([small])
+  expect verdict(64) == :qualifies([small, newborn])
+  expect verdict(68) == :qualifies([newborn])
+  expect verdict(72) is :misfit
+}
+
+test "a pattern that doesn't come out even qualifies for nothing" { expect verdict(63) is :misfit }
+
+test "what's forbidden fails a hat that fits, one that doesn't and one that can't be knitted" {
+  cast_on = each(64, 200, 63)
+  expect verdict(cast_on, "99% acrylic, 1% wool") == :refused([:fiber(:wool)])
+  expect verdict(cast_on, decorations: "pompom") == :refused([:decoration(:pompom)])
+}
