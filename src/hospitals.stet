@@ -30,7 +30,7 @@ pub fn Hospital.judge(self, pattern: Pattern, yarn: Yarn) -> Report {
   }
 
   // A hat that's allowed qualifies for all the sizes that it fits, and no others.
-  claim result.measurements == measure(pattern, yarn.fabric(), pattern.cast_on)
+  claim result.measurements == measure(pattern, yarn.fabric())
   claim match result.verdict {
     :refused(_) => true
     :qualifies(bands) => not bands.is_empty()
@@ -40,10 +40,10 @@ pub fn Hospital.judge(self, pattern: Pattern, yarn: Yarn) -> Report {
   }
 
   // Nobody is told to go ahead with a pattern that she can't finish.
-  claim result.progress == pattern.follow(pattern.cast_on)
+  claim result.progress == pattern.follow()
   claim if result.verdict is :qualifies(_) { result.progress.snag is none }
 
-  measurements = measure(pattern, yarn.fabric(), pattern.cast_on)
+  measurements = measure(pattern, yarn.fabric())
   breaches = @policy.breaches(pattern, yarn)
   bands = if measurements is some(hat) { @bands.filter(band => band.takes(hat)) } else { [] }
   verdict: Verdict = if not breaches.is_empty() {
@@ -54,5 +54,5 @@ pub fn Hospital.judge(self, pattern: Pattern, yarn: Yarn) -> Report {
     :misfit
   }
 
-  Report { progress: pattern.follow(pattern.cast_on), measurements, verdict }
+  Report { progress: pattern.follow(), measurements, verdict }
 }

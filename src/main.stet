@@ -31,14 +31,14 @@ fn load<T: Owned>(file: cli.File, reader: fn(Str) -> T fails Mistake) -> T {
 
 fn load_pattern(file: cli.File, cast_on: Count?) -> Pattern {
   written = load(file, read_pattern)
-  Pattern { ..written, cast_on: cast_on else written.cast_on }
+  written.with_cast_on(cast_on else written.cast_on)
 }
 
 fn run(options: Options) -> Answer {
   match options.command {
     :rounds(pattern_file) => {
       pattern = load_pattern(pattern_file, options.cast_on)
-      progress = pattern.follow(pattern.cast_on)
+      progress = pattern.follow()
       Answer { text: wording.describe_progress(pattern, progress), is_good: progress.snag is none }
     }
   }

@@ -9,13 +9,13 @@ fn complaint(lines: Str) -> Text {
 
 test "a range of rounds counts each of them" {
   pattern = with_rounds("Rounds 1-3: k2tog, knit to end\nRound 4: purl")
-  expect pattern.follow(pattern.cast_on).counts == [8, 7, 6, 5, 5]
+  expect pattern.follow().counts == [8, 7, 6, 5, 5]
 }
 
 test "earlier rounds are repeated in turn, and the last turn may be cut short" {
   pattern = with_rounds("round 1: *kfb*\nrounds 2-3: *k2tog*\nrounds 4-8: repeat rounds 1-2")
-  expect pattern.follow(8).counts == [8, 16, 8, 4, 8, 4, 8, 4, 8]
-  expect with_rounds("round 1: *kfb*\nround 2: repeat round 1").follow(8).counts == [8, 16, 32]
+  expect pattern.follow().counts == [8, 16, 8, 4, 8, 4, 8, 4, 8]
+  expect with_rounds("round 1: *kfb*\nround 2: repeat round 1").follow().counts == [8, 16, 32]
 }
 
 test "rounds are numbered from 1, with no gap or overlap" {

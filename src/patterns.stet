@@ -24,6 +24,8 @@ pub data Pattern {
   decorations: List<Decoration> = [],
 }
 
+pub fn Pattern.with_cast_on(self, cast_on: Count) -> Pattern { Pattern { ..self, cast_on } }
+
 pub fn Pattern.has_seam(self, seam: Seam) -> Bool { @finish.seam == seam or @other_seams.has(seam) }
 
 // Yarn-overs that come one after another, which make one hole. `round` is where they end.
@@ -62,12 +64,12 @@ pub spec fn Pattern.gives(self, counts: [Count]) -> Bool {
     and every at in 1..counts.size { @rounds[at - 1].work(counts[at - 1]) == counts[at] }
 }
 
-// Knits the pattern on `cast_on` stitches, which needn't be the number that it was written for.
-pub fn Pattern.follow(self, cast_on: Count) -> Progress {
+// Knits the pattern, as far as it can be knitted.
+pub fn Pattern.follow(self) -> Progress {
   spec done = result.rounds_done()
   spec left = result.stitches_left()
 
-  claim result.counts[0] == cast_on and @gives(result.counts)
+  claim result.counts[0] == @cast_on and @gives(result.counts)
 
   // It stops only for the reason that it gives.
   claim match result.snag {
@@ -77,9 +79,9 @@ pub fn Pattern.follow(self, cast_on: Count) -> Progress {
     some(:odd_finish) => done == @rounds.size and left % 2 == 1 and @finish.pairs
   }
 
-  var counts: List<Count> = [cast_on], stitches = cast_on
+  var counts: List<Count> = [@cast_on], stitches = @cast_on
   for at, round in @rounds {
-    invariant counts.size == at + 1 and counts[0] == cast_on and counts[at] == stitches
+    invariant counts.size == at + 1 and counts[0] == @cast_on and counts[at] == stitches
     invariant @gives(counts)
 
     made = round.work(stitches) else return Progress { counts, snag: :uneven }

@@ -13,29 +13,29 @@ fn pattern_of(repeats: [List<Stitch>], finish: Finish = :gather) -> Pattern {
 
 test "each round starts from what the last one left" {
   pattern = pattern_of([[:k], [:k, :k2tog], [:k2tog]])
-  expect pattern.follow(12) == Progress { counts: [12, 12, 8, 4], snag: none }
+  expect pattern.follow() == Progress { counts: [12, 12, 8, 4], snag: none }
 }
 
 test "the knitting stops at the first round that doesn't come out even" {
   pattern = pattern_of([[:k, :k2tog], [:k3tog], [:k]])
-  expect pattern.follow(12) == Progress { counts: [12, 8], snag: :uneven }
-  expect pattern.follow(13) == Progress { counts: [13], snag: :uneven }
+  expect pattern.follow() == Progress { counts: [12, 8], snag: :uneven }
+  expect pattern.with_cast_on(13).follow() == Progress { counts: [13], snag: :uneven }
 }
 
 test "a finish that pairs the stitches needs an even number" {
   pattern = pattern_of([[:k2tog]], each(:graft, :three_needle_bind_off))
-  expect pattern.follow(12).snag is none
-  expect pattern.follow(10).snag == :odd_finish
+  expect pattern.follow().snag is none
+  expect pattern.with_cast_on(10).follow().snag == :odd_finish
 }
 
 test "any number of stitches can be gathered or sewn" {
-  expect pattern_of([[:k2tog]], each(:gather, :whip_stitch)).follow(10).snag is none
+  expect pattern_of([[:k2tog]], each(:gather, :whip_stitch)).with_cast_on(10).follow().snag is none
 }
 
 test "increases can reach the largest count, but not pass it" {
   pattern = pattern_of([[:kfb]])
-  expect pattern.follow(5000) == Progress { counts: [5000, 10_000], snag: none }
-  expect pattern.follow(5001) == Progress { counts: [5001], snag: :too_many }
+  expect pattern.with_cast_on(5000).follow() == Progress { counts: [5000, 10_000], snag: none }
+  expect pattern.with_cast_on(5001).follow() == Progress { counts: [5001], snag: :too_many }
 }
 
 test "yarn-overs in a row make one hole, even across repeats and rounds" {

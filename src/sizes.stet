@@ -1,6 +1,5 @@
 // A hat's measurements, and the size bands that they're held against.
 import ./patterns { Pattern }
-import ./rounds { Count }
 import ./yarns { Fabric, Inches }
 
 // Both ends are included.
@@ -16,17 +15,17 @@ pub data Measurements {
   tall: Inches,       // From the brim to the top, with the brim unfolded.
 }
 
-// Estimates the washed hat. Returns none if the pattern can't be knitted on `cast_on` stitches.
-pub fn measure(pattern: Pattern, fabric: Fabric, cast_on: Count) -> Measurements? {
-  claim (result is none) == (pattern.follow(cast_on).snag is not none)
+// Estimates the washed hat. Returns none if the pattern can't be knitted.
+pub fn measure(pattern: Pattern, fabric: Fabric) -> Measurements? {
+  claim (result is none) == (pattern.follow().snag is not none)
 
-  progress = pattern.follow(cast_on)
+  progress = pattern.follow()
   if progress.snag is not none { return none }
 
   // The lowest third has to go over the head. Above that, a hat may narrow as it likes.
   fewest = progress.counts[..=pattern.rounds.size / 3].min() else panic("there's a cast-on")
   Measurements {
-    brim: fabric.width(cast_on),
+    brim: fabric.width(pattern.cast_on),
     narrowest: fabric.width(fewest),
     stretched: fabric.stretched_width(fewest),
     tall: fabric.height(pattern.rounds.size),

@@ -2,11 +2,11 @@ import ./samples { hat, newborn, worsted }
 
 fn misses(cast_on: Int, lines: Str) -> List<Miss>? {
   pattern = hat(cast_on, lines)
-  newborn.misses(try measure(pattern, worsted().fabric(), pattern.cast_on))
+  newborn.misses(try measure(pattern, worsted().fabric()))
 }
 
 test "a hat is measured at its brim, whatever its crown does" {
-  expect measure(hat(64, "rounds 1-37: knit\nrounds 38-40: *k2tog*"), worsted().fabric(), 64)
+  expect measure(hat(64, "rounds 1-37: knit\nrounds 38-40: *k2tog*"), worsted().fabric())
     == Measurements { brim: 12.8, narrowest: 12.8, stretched: 16, tall: 6 }
 }
 

@@ -3,7 +3,7 @@ import ./pattern_form { read_pattern }
 // The last line that's said of a pattern with one round.
 fn last_line(cast_on: Int, round: Str) -> Text {
   pattern = read_pattern("cast on: {cast_on}\nround 1: {round}\nfinish: graft\ndecorations: none")
-  describe_progress(pattern, pattern.follow(pattern.cast_on)).lines().last() else ""
+  describe_progress(pattern, pattern.follow()).lines().last() else ""
 }
 
 test "a snag says what the round needs" {
