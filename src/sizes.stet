@@ -5,6 +5,8 @@ import ./yarns { Fabric, Inches }
 // Both ends are included.
 pub data Span { low: Inches, high: Inches } where low <= high
 
+pub fn Span.has(self, length: Inches) -> Bool { @low <= length <= @high }
+
 // What a washed hat of one size has to measure.
 pub data Band { name: Text, around: Span, tall: Span, stretches_to: Inches? = none }
 

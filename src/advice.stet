@@ -1,0 +1,63 @@
+// What a knitter could change to make her hat fit a size.
+import ./patterns { Pattern }
+import ./rounds { Count, max_count }
+import ./sizes { Band, measure }
+import ./yarns { Fabric }
+
+pub type Remedy =
+  | cast_on(Count)  // Start with this many stitches, and change nothing else.
+  | rounds(Count)   // No cast-on can mend the height, which takes this many rounds in all.
+
+pub data Advice { band: Band, remedy: Remedy? }
+
+// Whether the pattern can be knitted to its end, and then makes a hat of this size.
+pub fn fits(pattern: Pattern, fabric: Fabric, band: Band) -> Bool {
+  measure(pattern, fabric) is some(hat) and band.takes(hat)
+}
+
+pub fn advise(pattern: Pattern, fabric: Fabric, band: Band) -> Remedy? {
+  claim if result is some(:cast_on(count)) { fits(pattern.with_cast_on(count), fabric, band) }
+  claim if result is some(:rounds(count)) { band.tall.has(fabric.height(count)) }
+
+  // If any cast-on fits, the nearest is suggested.
+  claim every other: Count {
+    if fits(pattern.with_cast_on(other), fabric, band) {
+      result is some(:cast_on(count))
+        and (count - pattern.cast_on).abs() <= (other - pattern.cast_on).abs()
+    }
+  }
+
+  if not band.tall.has(fabric.height(pattern.rounds.size)) {
+    return :rounds(try nearest(pattern.rounds.size, count => band.tall.has(fabric.height(count))))
+  }
+
+  // Testing the brim first saves following the pattern for most counts.
+  :cast_on(
+    try nearest(
+      pattern.cast_on,
+      count => band.around.has(fabric.width(count))
+        and fits(pattern.with_cast_on(count), fabric, band),
+    )
+  )
+}
+
+// The accepted count that's nearest to `start`. A tie goes to the larger, since babies grow.
+fn nearest(start: Count, accepts: pure fn(Count) -> Bool) -> Count? {
+  claim if result is some(count) { accepts(count) }
+  claim every other: Count {
+    if accepts(other) {
+      result is some(count) and (count - start).abs() <= (other - start).abs()
+    }
+  }
+
+  for distance in 0..max_count {
+    invariant every other: Count {
+      if (other - start).abs() < distance { not accepts(other) }
+    }
+
+    if Count.of(start + distance) is some(count) and accepts(count) { return count }
+    if Count.of(start - distance) is some(count) and accepts(count) { return count }
+  }
+
+  none
+}

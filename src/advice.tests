@@ -1,0 +1,30 @@
+import ./samples { hat, newborn, worsted }
+
+// A newborn's hat needs from 62 to 70 stitches, and from 34 to 40 rounds.
+fn remedy(cast_on: Int, crown: Str, finish: Str = "gather") -> Remedy? {
+  advise(hat(cast_on, "rounds 1-35: knit\n{crown}", finish), worsted().fabric(), newborn)
+}
+
+test "the nearest count that fits is suggested" {
+  expect remedy(1, "") == :cast_on(62)
+  expect remedy(10_000, "") == :cast_on(70)
+}
+
+test "a suggestion works with every repeat and decrease, and with the finish" {
+  expect remedy(80, "round 36: *k6, k2tog*") == :cast_on(64)
+  expect remedy(80, "round 36: k1, *k6, k2tog*") == :cast_on(65)
+  expect remedy(40, "round 36: *k2tog*\nround 37: *k3tog*") == :cast_on(66)
+  expect remedy(40, "round 36: *k2tog*", "graft") == :cast_on(64)
+}
+
+test "a tie goes to the larger count" { expect remedy(66, "round 36: *k2, p2*") == :cast_on(68) }
+
+test "nothing is suggested if no count works" {
+  expect remedy(60, "round 36: *k10, k2tog*") is none
+  expect remedy(80, "round 36: (k6, k2tog) 10 times") is none
+}
+
+test "the wrong height takes other rounds, and not other stitches" {
+  expect remedy(64, "rounds 36-50: purl") == :rounds(40)
+  expect advise(hat(80, "round 1: knit"), worsted().fabric(), newborn) == :rounds(34)
+}
