@@ -1,6 +1,8 @@
 // The library's main call, which judges a pattern and a yarn by a hospital's requirements.
+import ./advice { Advice, advise }
 import ./patterns { Pattern, Progress }
 import ./policies { Breach, Policy }
+import ./rounds { Count }
 import ./sizes { Band, Measurements, measure }
 import ./yarns { Yarn }
 
@@ -9,7 +11,7 @@ pub data Hospital { bands: List<Band>, policy: Policy }
 pub type Verdict =
   | refused(List<Breach>)  // No size would help.
   | qualifies(List<Band>)
-  | misfit  // It's allowed, but it can't be knitted or it's no size that's wanted.
+  | misfit(List<Advice>)  // It's allowed, but it can't be knitted or it's no size that's wanted.
 
 // There are no measurements if the knitting hits a snag.
 pub data Report { progress: Progress, measurements: Measurements?, verdict: Verdict }
@@ -36,14 +38,22 @@ pub fn Hospital.judge(self, pattern: Pattern, yarn: Yarn) -> Report {
     :qualifies(bands) => not bands.is_empty()
       and result.measurements is some(hat)
       and bands == @bands.filter(band => band.takes(hat))
-    :misfit => if result.measurements is some(hat) { not @bands.any(band => band.takes(hat)) }
+    :misfit(_) => if result.measurements is some(hat) { not @bands.any(band => band.takes(hat)) }
   }
 
   // Nobody is told to go ahead with a pattern that she can't finish.
   claim result.progress == pattern.follow()
   claim if result.verdict is :qualifies(_) { result.progress.snag is none }
 
-  measurements = measure(pattern, yarn.fabric())
+  // A misfit gets advice for every size.
+  claim if result.verdict is :misfit(advice) {
+    advice.size == @bands.size and every at, band in @bands {
+      advice[at].band == band and advice[at].remedy == advise(pattern, yarn.fabric(), band)
+    }
+  }
+
+  fabric = yarn.fabric()
+  measurements = measure(pattern, fabric)
   breaches = @policy.breaches(pattern, yarn)
   bands = if measurements is some(hat) { @bands.filter(band => band.takes(hat)) } else { [] }
   verdict: Verdict = if not breaches.is_empty() {
@@ -51,8 +61,27 @@ pub fn Hospital.judge(self, pattern: Pattern, yarn: Yarn) -> Report {
   } else if not bands.is_empty() {
     :qualifies(bands)
   } else {
-    :misfit
+    :misfit(@bands.map(band => Advice { band, remedy: advise(pattern, fabric, band) }))
   }
 
   Report { progress: pattern.follow(), measurements, verdict }
+}
+
+// A knitter who casts on a suggested count, and changes nothing else, isn't turned away.
+pub proof fn a_suggestion_qualifies(
+  hospital: Hospital,
+  pattern: Pattern,
+  yarn: Yarn,
+  at: Size,
+  count: Count,
+) {
+  claim if hospital.judge(pattern, yarn) returns first {
+    if hospital.judge(pattern.with_cast_on(count), yarn) returns second {
+      if first.verdict is :misfit(advice)
+          and at < advice.size
+          and advice[at].remedy == :cast_on(count) {
+        second.verdict is :qualifies(bands) and bands.has(advice[at].band)
+      }
+    }
+  }
 }

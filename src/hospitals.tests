@@ -14,10 +14,18 @@ test "a hat qualifies for each size that it fits" {
   expect verdict(56) == :qualifies([small])
   expect verdict(64) == :qualifies([small, newborn])
   expect verdict(68) == :qualifies([newborn])
-  expect verdict(72) is :misfit
 }
 
-test "a pattern that doesn't come out even qualifies for nothing" { expect verdict(63) is :misfit }
+test "a hat that fits no size gets a cast-on for each" {
+  expect verdict(72) == :misfit([
+    Advice { band: small, remedy: :cast_on(64) },
+    Advice { band: newborn, remedy: :cast_on(68) },
+  ])
+}
+
+test "a pattern that doesn't come out even qualifies for nothing" {
+  expect verdict(63) is :misfit(_)
+}
 
 test "what's forbidden fails a hat that fits, one that doesn't and one that can't be knitted" {
   cast_on = each(64, 200, 63)
