@@ -29,6 +29,15 @@ pub table Fiber  | origin: Origin | shrinkage: u8 | stretch: u8 {
   polyester      | :synthetic     | 0             | 20
 }
 
+// The fibers that a hospital's rule about this one covers.
+pub fn Fiber.kinds(self) -> List<Fiber> {
+  match self {
+    :wool => [:wool, :superwash_wool]
+    :viscose => [:viscose, :bamboo]  // Nearly all bamboo yarn is viscose.
+    else => [self]
+  }
+}
+
 // Other names that labels use, as `name_key` gives them.
 table fiber_also_called(key: Str) -> Fiber? {
   "merino" or "merinowool" or "lambswool" or "virginwool" => :wool

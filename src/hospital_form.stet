@@ -1,0 +1,143 @@
+// Reads a hospital's requirements from their text. README.md describes the format.
+import ./decorations { Decoration, read_decoration }
+import ./fibers { Fiber, Origin, read_fiber }
+import ./forms { Form, Mistake, mistake, name_key, range_ends, read_choice, read_list }
+import ./hospitals { Hospital }
+import ./patterns { Seam }
+import ./policies { HoleRule, Policy }
+import ./sizes { Band, Span }
+import ./yarns { Inches }
+
+// Each rule has to be stated, so that a forgotten line never lets a hat through.
+pub fn read_hospital(text: Str) -> Hospital fails Mistake {
+  form = Form(
+    text,
+    [
+      "allowed fibers",
+      "forbidden fibers",
+      "allowed decorations",
+      "forbidden decorations",
+      "seams",
+      "holes",
+    ],
+    labeled: ["size"],
+  )
+  bands = read_bands(form)
+  policy = Policy {
+    forbidden_fibers: read_bans(form, "fibers", Fiber.all, allowed_fibers, forbidden_fibers),
+    forbidden_decorations: read_bans(form, "decorations", Decoration.all, decorations, decorations),
+    forbidden_seams: form.required("seams", read_forbidden_seams),
+    holes: form.required("holes", read_hole_rule),
+  }
+
+  Hospital { bands, policy }
+}
+
+fn read_bands(form: Form) -> List<Band> {
+  var bands = List<Band>(), names = Set<Text>()
+  for entry in form.labeled() {
+    if not names.add(entry.label.lower_ascii()) {
+      fail Mistake { line: entry.line, message: "size '{entry.label}' is given twice" }
+    }
+
+    bands.push(entry.read(value => read_band(entry.label, value)))
+  }
+
+  if bands.is_empty() { fail mistake("there's no 'size ...:' line") }
+  bands
+}
+
+fn read_band(name: Str, text: Str) -> Band {
+  parts = text.split(',').map(part => part.trim())
+  stretch = parts.get(2)?.strip_prefix("stretches to ")
+  if parts.size == (if stretch is none { 2 } else { 3 })
+      and parts[0].strip_suffix(" around") is some(around)
+      and parts[1].strip_suffix(" tall") is some(tall) {
+    stretches_to = stretch.map(length => read_inches(without_unit(length)))
+    return Band { name, around: read_span(around), tall: read_span(tall), stretches_to }
+  }
+
+  fail mistake("expected a size such as '12-14 in around, 5-6 in tall, stretches to 15 in'")
+}
+
+fn read_span(text: Str) -> Span {
+  (first, last) = range_ends(without_unit(text))
+  low = read_inches(first)
+  high = read_inches(last)
+  if low > high { fail mistake("'{text}' runs backward") }
+  Span { low, high }
+}
+
+// The unit is required, so that centimeters are never taken for inches.
+fn without_unit(text: Str) -> Str {
+  number = (text.strip_suffix("in") else text.strip_suffix("inches") else text.strip_suffix("inch"))
+    else fail mistake("expected '{text}' to end with 'in', for inches")
+  number.trim()
+}
+
+fn read_inches(text: Str) -> Inches {
+  if Inches.read(text) is some(length) and length > 0 { return length }
+  fail mistake("expected a length above 0 with at most two decimals, but found '{text}'")
+}
+
+// Something is banned if it's on the forbidden list, or missing from the allowed one.
+fn read_bans<T: Copy + Equal + Owned>(
+  form: Form,
+  noun: Str,
+  all: [T],
+  read_allowed: fn(Str) -> List<T> fails Mistake,
+  read_forbidden: fn(Str) -> List<T> fails Mistake,
+) -> List<T> {
+  allowed = form.optional("allowed {noun}", value => read_names(value, all, read_allowed))
+  forbidden = form.optional("forbidden {noun}", value => read_names(value, all, read_forbidden))
+  if allowed is none and forbidden is none {
+    fail mistake("there's no 'allowed {noun}:' or 'forbidden {noun}:' line")
+  }
+
+  all.filter(
+    each => (forbidden is some(list) and list.has(each))
+      or (allowed is some(list) and not list.has(each))
+  )
+}
+
+fn read_names<T: Copy + Owned>(
+  text: Str,
+  all: [T],
+  read_name: fn(Str) -> List<T> fails Mistake,
+) -> List<T> {
+  if text is "any" | "all" { return copy all }
+  read_list(text, read_name).flat_map(named => named)
+}
+
+fn decorations(name: Str) -> List<Decoration> { [read_decoration(name)] }
+
+fn forbidden_fibers(name: Str) -> List<Fiber> { fibers_from(name) else read_fiber(name).kinds() }
+
+// This takes none of a fiber's other names, since allowing merino mustn't allow all wool.
+fn allowed_fibers(name: Str) -> List<Fiber> {
+  fibers_from(name) else read_choice(name, Fiber.all, fiber => "{fiber.name}").kinds()
+}
+
+// The fibers that "animal", "plant" or "synthetic" stands for.
+fn fibers_from(name: Str) -> List<Fiber>? {
+  origin = try Origin.from_name(name_key(name))
+  Fiber.all.filter(fiber => fiber.origin == origin)
+}
+
+fn read_forbidden_seams(text: Str) -> List<Seam> {
+  match text {
+    "none" => [:flat, :raised]
+    "flat" => [:raised]
+    "any" => []
+    else => fail mistake("expected 'none', 'flat' or 'any', but found '{text}'")
+  }
+}
+
+fn read_hole_rule(text: Str) -> HoleRule {
+  if text.strip_prefix("up to ") is some(width) { return :up_to(read_inches(without_unit(width))) }
+  match text {
+    "none" => :forbidden
+    "any" => :allowed
+    else => fail mistake("expected 'none', 'up to 0.25 in' or 'any', but found '{text}'")
+  }
+}
