@@ -3,10 +3,12 @@ import cli
 import io
 import system
 import ./forms { Mistake }
+import ./hospital_form { read_hospital }
 import ./pattern_form { read_pattern }
 import ./patterns { Pattern }
 import ./rounds { Count }
 import ./wording
+import ./yarn_form { read_yarn }
 
 // Checks a knitted baby hat before any knitting begins.
 data Options {
@@ -15,6 +17,7 @@ data Options {
 }
 
 type Command =
+  | check(pattern: cli.File, yarn: cli.File, hospital: cli.File)  // say which sizes qualify
   | rounds(pattern: cli.File)  // list the stitches that each round leaves
 
 Options is cli.Cli { command as "COMMAND" }
@@ -36,6 +39,15 @@ fn load_pattern(file: cli.File, cast_on: Count?) -> Pattern {
 
 fn run(options: Options) -> Answer {
   match options.command {
+    :check(pattern_file, yarn_file, hospital_file) => {
+      pattern = load_pattern(pattern_file, options.cast_on)
+      yarn = load(yarn_file, read_yarn)
+      report = load(hospital_file, read_hospital).judge(pattern, yarn)
+      Answer {
+        text: wording.describe_report(pattern, report),
+        is_good: report.verdict is :qualifies(_),
+      }
+    }
     :rounds(pattern_file) => {
       pattern = load_pattern(pattern_file, options.cast_on)
       progress = pattern.follow()

@@ -2,11 +2,72 @@
 import server/scenarios { CommandResult, run_command, write_file }
 
 const example_pattern: [u8] = embed "../examples/pattern.txt"
+const example_yarn: [u8] = embed "../examples/yarn.txt"
+const example_hospital: [u8] = embed "../examples/hospital.txt"
 
 fn with_examples(scene: fn()) {
   scenarios.run(main, autostart: false, () => {
     write_file("pattern", example_pattern)
+    write_file("yarn", example_yarn)
+    write_file("hospital", example_hospital)
     scene()
+  })
+}
+
+test "check names the sizes that qualify" with scenarios {
+  stdout = """
+    This hat qualifies for: newborn.
+    Washed, it's about 12.48 in around and 5.41 in tall, and stretches to 14.98 in.
+
+    """
+  with_examples(() => {
+    expect run_command("check pattern yarn hospital") == CommandResult { stdout }
+  })
+}
+
+test "check suggests a cast-on for a finer yarn, which then qualifies" with scenarios {
+  stdout = """
+    This hat qualifies for no size.
+    Washed, it's about 11.64 in around and 5.05 in tall, and stretches to 14.55 in.
+
+    preemie: 9-11 in around, 4-5 in tall, stretches to 12 in
+      The hat is too wide and is too tall.
+      No cast-on can mend its height. Make it 36 rounds in all, and check again.
+
+    newborn: 12-13.5 in around, 5-6.5 in tall, stretches to 14.5 in
+      The hat is too narrow.
+      Cast on 72 stitches, and it will fit.
+
+    """
+  with_examples(() => {
+    write_file("fine", "contents: 100% acrylic\nstitches per inch: 5.5")
+    expect run_command("check pattern fine hospital") == CommandResult { exit_code: 1, stdout }
+    expect run_command("check pattern fine hospital --cast-on 72").stdout
+      .starts_with("This hat qualifies for: newborn.\n")
+  })
+}
+
+test "check lists all that's forbidden, and any snag, but suggests nothing" with scenarios {
+  lace = """
+    cast on: 66
+    rounds 1-36: knit
+    round 37: *k2tog, yo, yo, ssk*
+    finish: three-needle bind-off
+    decorations: pom-pom
+    """
+  stdout = """
+    This hat can't be accepted in any size.
+      Forbidden fiber: superwash wool
+      Forbidden decoration: pompom
+      Forbidden seam: raised
+      Forbidden hole: about 0.5 in wide, in round 37
+    Round 37 starts with 66 stitches, but needs a multiple of 4.
+
+    """
+  with_examples(() => {
+    write_file("lace", lace)
+    write_file("blend", "contents: 95% acrylic, 5% superwash merino\nstitches per inch: 5")
+    expect run_command("check lace blend hospital") == CommandResult { exit_code: 1, stdout }
   })
 }
 

@@ -1,7 +1,86 @@
 // Puts the library's answers into words for a knitter.
+import printf
 import unicode
+import ./advice { Advice }
+import ./forms { spaced }
+import ./hospitals { Report }
 import ./patterns { Pattern, Progress, Snag }
+import ./policies { Breach }
 import ./rounds { Round, max_count }
+import ./sizes { Band, Measurements, Miss, Span }
+import ./yarns { Inches }
+
+// The verdict, and then the reasons for it. `report` has to be about `pattern`.
+pub fn describe_report(pattern: Pattern, report: Report) -> Text {
+  var lines: List<Text> = match report.verdict {
+    :refused(breaches) =>
+      ["This hat can't be accepted in any size."] + breaches.map(describe_breach)
+    :qualifies(bands) => ["This hat qualifies for: {bands.map(name_of).join(", ")}."]
+    :misfit(_) => ["This hat qualifies for no size."]
+  }
+
+  if report.progress.snag is some(snag) {
+    lines.push(describe_snag(pattern, report.progress, snag))
+  }
+
+  if report.measurements is some(hat) { lines.push(describe_measurements(hat)) }
+  if report.verdict is :misfit(advice) {
+    for each in advice { lines.append(describe_advice(each, report.measurements)) }
+  }
+
+  lines.join("\n") + "\n"
+}
+
+fn describe_breach(breach: Breach) -> Text {
+  match breach {
+    :fiber(fiber) => "  Forbidden fiber: {spaced(fiber.name)}"
+    :decoration(decoration) => "  Forbidden decoration: {decoration.name}"
+    :seam(seam) => "  Forbidden seam: {seam.name}"
+    :hole(round, width) => "  Forbidden hole: about {number(width)} in wide, in round {round}"
+  }
+}
+
+fn describe_measurements(hat: Measurements) -> Text {
+  around = span(Span { low: hat.narrowest, high: hat.brim })
+  tall = number(hat.tall)
+  "Washed, it's about {around} in around and {tall} in tall, and stretches to {number(hat.stretched)} in."
+}
+
+fn describe_advice(advice: Advice, measurements: Measurements?) -> List<Text> {
+  band = advice.band
+  stretch = band.stretches_to.map(head => ", stretches to {number(head)} in") else ""
+  var lines: List<Text> = [
+    "",
+    "{name_of(band)}: {span(band.around)} in around, {span(band.tall)} in tall{stretch}",
+  ]
+  if measurements is some(hat) {
+    lines.push("  The hat {band.misses(hat).map(describe_miss).join(" and ")}.")
+  }
+
+  lines.push(match advice.remedy {
+    some(:cast_on(count)) => "  Cast on {stitches(count)}, and it will fit."
+    some(:rounds(count)) => "  No cast-on can mend its height. Make it {count.with_noun("round", "rounds")} in all, and check again."
+    none => "  No cast-on that works with this pattern would fit."
+  })
+
+  lines
+}
+
+table describe_miss(miss: Miss) -> Str {
+  :too_narrow => "is too narrow"
+  :too_wide   => "is too wide"
+  :too_short  => "is too short"
+  :too_tall   => "is too tall"
+  :too_stiff  => "doesn't stretch far enough"
+}
+
+fn name_of(band: Band) -> Text { printf.replace_control_chars(band.name) }
+fn number(length: Inches) -> Text { length.text().without_trailing_zeros() }
+
+fn span(lengths: Span) -> Text {
+  low = number(lengths.low)
+  if lengths.low == lengths.high { low } else { "{low}-{number(lengths.high)}" }
+}
 
 // The stitches on the needles after each round, as far as the knitting gets.
 pub fn describe_progress(pattern: Pattern, progress: Progress) -> Text {

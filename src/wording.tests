@@ -1,4 +1,7 @@
+import ./hospitals { Hospital }
 import ./pattern_form { read_pattern }
+import ./policies { Policy }
+import ./samples { hat, newborn, worsted }
 
 // The last line that's said of a pattern with one round.
 fn last_line(cast_on: Int, round: Str) -> Text {
@@ -15,4 +18,17 @@ test "a snag says what the round needs" {
   expect last_line(5001, "*kfb*") == "Round 1 would leave more than 10,000 stitches."
   expect last_line(9, "knit")
     == "The last round leaves 9 stitches, but the finish needs an even number."
+}
+
+test "a hat that narrows is given both widths, and is told if nothing would fit" {
+  pattern = hat(64, "round 1: *k2tog*\nrounds 2-40: knit")
+  hospital = Hospital { bands: [Band { ..newborn, name: "new\u{1b}born" }], policy: Policy {} }
+  expect describe_report(pattern, hospital.judge(pattern, worsted())).lines() == [
+    "This hat qualifies for no size.",
+    "Washed, it's about 6.4-12.8 in around and 6 in tall, and stretches to 8 in.",
+    "",
+    "new\u{fffd}born: 12-14 in around, 5-6 in tall, stretches to 15.5 in",
+    "  The hat is too narrow and doesn't stretch far enough.",
+    "  No cast-on that works with this pattern would fit.",
+  ]
 }

@@ -16,6 +16,9 @@ expect() {
   fi
 }
 
+expect 0 'qualifies for: newborn.' check pattern.txt yarn.txt hospital.txt
+expect 1 'Cast on 64 stitches' check pattern.txt yarn.txt hospital.txt --cast-on 60
+expect 2 "yarn.txt: line 1: 'contents' isn't one of" check yarn.txt pattern.txt hospital.txt
 expect 0 'round 37       8' rounds pattern.txt
 expect 1 'needs a multiple of 8' rounds pattern.txt --cast-on 60
 expect 2 'no such file or folder' rounds missing.txt
