@@ -21,6 +21,13 @@ pub data Measurements {
 pub fn measure(pattern: Pattern, fabric: Fabric) -> Measurements? {
   claim (result is none) == (pattern.follow().snag is not none)
 
+  // No round in the lowest third is tighter than the knitter is told.
+  claim if result is some(hat) {
+    every at, count in pattern.follow().counts {
+      if 3 * at <= pattern.rounds.size { hat.narrowest <= fabric.width(count) }
+    }
+  }
+
   progress = pattern.follow()
   if progress.snag is not none { return none }
 

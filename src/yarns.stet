@@ -70,3 +70,11 @@ pub fn Fabric.height(self, rounds: Count) -> Inches {
   // A knit stitch is about three quarters as tall as it's wide.
   (scaled * 3).div(@stitches_per_inch.units * 4, :half_up)
 }
+
+// Stretching never makes a hat smaller, and nor do more stitches.
+pub proof fn widths_are_in_order(fabric: Fabric, fewer: Count, more: Count) {
+  require fewer <= more
+
+  claim fabric.width(fewer) <= fabric.width(more)
+  claim fabric.width(fewer) <= fabric.stretched_width(fewer)
+}
