@@ -1,0 +1,29 @@
+#!/bin/sh
+# Runs the largest pattern through each command: 10,000 different rounds of up to 10,000 stitches.
+set -eu
+
+write_pattern() {
+  printf 'cast on: 10000\nfinish: graft\ndecorations: none\n'
+  seq 9999 | sed "s/.*/round &: $1/"
+  echo "round 10000: $2"
+}
+
+printf 'contents: 100%% acrylic\nstitches per inch: 10\nrounds per inch: 10\n' > yarn
+cat > hospital <<END
+size tent: 0.1-1000 in around, 1000 in tall
+forbidden fibers: wool
+forbidden decorations: all
+seams: none
+holes: none
+END
+
+write_pattern '(k1, p1) 5000 times' '*k2tog*' > written_out
+"$PROGRAM" rounds written_out | grep -q '^round 10000  *5000$'
+"$PROGRAM" check written_out yarn hospital | grep -q 'qualifies for: tent'
+
+# This is the longest search, since every count gets as far as the last round.
+write_pattern 'knit' '(k2tog) twice' > searched
+code=0
+"$PROGRAM" check searched yarn hospital > out || code=$?
+[ "$code" = 1 ]
+grep -q 'Cast on 4 stitches' out
