@@ -45,6 +45,10 @@ fn assemble(pieces: [Piece]) -> Round {
   }
 
   round = Round { opening: Run(opening), repeat: Run(repeat), closing: Run(closing) }
+  if repeat.is_empty() and round.fixed_uses() == 0 {
+    fail mistake("the round uses none of the stitches before it")
+  }
+
   if stated_rest is some(rest) and rest != round.closing.uses {
     left = rest.with_noun("stitch", "stitches")
     fail mistake("the repeat leaves {left}, but the rest of the round uses {round.closing.uses}")

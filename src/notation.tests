@@ -29,7 +29,7 @@ test "every way to write a repeat means the same" {
 test "every stitch can be read by its name" {
   stitch = each(Stitch.all)
   text = if stitch is :k | :p | :sl { "{stitch.name}1" } else { "{stitch.name}" }
-  expect read_round(text).opening.stitches == [stitch]
+  expect read_round("{text}, p1").opening.stitches == [stitch, :p]
 }
 
 test "what isn't understood is refused" {
@@ -65,3 +65,6 @@ test "a short line can't fill the memory or the stack" {
   expect written_out("((k10000) x10000) x10000") == "the round has more than 10,000 stitches"
   expect written_out("(".repeat(100_000)) == "the brackets go too deep"
 }
+
+// Many such rounds once made a hole so wide that its width overflowed.
+expect written_out("yo 10000") == "the round uses none of the stitches before it"

@@ -23,3 +23,9 @@ test "a hole is measured stretched, and may be just as wide as the limit" {
     == [:hole(2, 0.5)]
   expect Policy { holes: :forbidden }.breaches(hat(60, "round 1: *k1, m1*"), worsted()) == []
 }
+
+test "the widest hole that can be written doesn't overflow" {
+  pattern = hat(1, "rounds 1-2: yo 10000, *yo 9999, k1*, yo 10000")
+  yarn = Yarn { ..worsted(), stitches_per_inch: 0.01, shrinkage: -10_000, stretch: 10_000 }
+  expect Policy { holes: :forbidden }.breaches(pattern, yarn) == [:hole(2, 30_601_979_900)]
+}
