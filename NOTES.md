@@ -9,8 +9,8 @@
 3. **Does a ban on wool cover alpaca, mohair or cashmere?** We say no. It covers sheep's wool,
    including merino and superwash. A ban on `animal` fibers covers them all.
 4. **May there be a largest number?** The spec gives none, but repeats are written out in memory, so
-   a few digits could ask for gigabytes. Any number above 10,000 is refused, and so is a round of
-   more stitches than that. Such a round would be over 80 feet around, even in fine yarn.
+   a few digits could ask for gigabytes. A count, gauge or percentage beyond 10,000 is refused, and
+   so is a round of more stitches than that, which would be over 80 feet around even in fine yarn.
 
 ## Rules that must always hold
 1. Each round uses exactly the stitches that the one before it left. If it can't, I'm told which
@@ -25,3 +25,33 @@
 6. A line or a word that the program doesn't understand is never skipped or guessed at.
 
 ## Other rules that a user would notice
+- Hats are knitted from the brim up. A top-down pattern would be measured at its crown, and so fit
+  no size.
+- Width is stitches over gauge, less shrinkage. Ribbing and lace are treated like plain knitting.
+- Unless it's given, there are 4 rounds to the inch for every 3 stitches.
+- Gauge is from before washing. A fabric shrinks equally both ways, and a negative shrinkage means
+  that it grows.
+- A blend's shrinkage and stretch are its fibers' figures, weighted by their shares.
+- Both the cast-on edge and the narrowest round in the lowest third have to be within a band. That
+  round is also the one that has to stretch. A hat may widen above its brim.
+- Height counts every round, including the crown's, with the brim unfolded.
+- Lengths are in inches. An estimate is rounded to the nearest hundredth before it's judged, and a
+  band includes its ends.
+- A number in a file has at most two decimals. A band's lengths have no upper limit.
+- An uncounted repeat is worked at least once. Brackets nest at most 100 deep.
+- In `rounds 3-7: repeat rounds 1-2`, the last turn may be cut short, but the first may not.
+- A bare `k` or `p` among other stitches is refused, since it might mean one stitch or all that are
+  left.
+- A hole is a run of yarn-overs, and is as wide as that many stretched stitches. Each repeat is
+  assumed to be worked at least twice for this, so that the cast-on makes no difference.
+- A yarn's contents have to add up to 100%, and each fiber has to be named. "Other fibers" is
+  refused.
+- A ban on merino or lambswool bans all wool, since a label needn't say which it is. An allowed list
+  takes only a fiber's main name, so that allowing merino can't allow all wool.
+- A rule about viscose covers bamboo. Both count as plant fibers, and metallic thread as synthetic.
+- If something is both allowed and forbidden, it's forbidden.
+- Suggestions are made only if nothing is forbidden and no size qualifies. They're also made for a
+  pattern that doesn't come out even.
+- Of two counts that are equally near the pattern's, the larger is suggested.
+- If the height is wrong for a size, the nearest number of rounds is suggested in place of a cast-
+  on.
