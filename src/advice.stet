@@ -51,6 +51,7 @@ fn nearest(start: Count, accepts: pure fn(Count) -> Bool) -> Count? {
   }
 
   for distance in 0..max_count {
+    // The search goes outward, so every nearer count has been turned down.
     invariant every other: Count {
       if (other - start).abs() < distance { not accepts(other) }
     }

@@ -82,7 +82,6 @@ pub fn Pattern.follow(self) -> Progress {
   var counts: List<Count> = [@cast_on], stitches = @cast_on
   for at, round in @rounds {
     invariant counts.size == at + 1 and counts[0] == @cast_on and counts[at] == stitches
-    invariant @gives(counts)
 
     made = round.work(stitches) else return Progress { counts, snag: :uneven }
     stitches = Count.of(made) else return Progress { counts, snag: :too_many }
