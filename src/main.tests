@@ -114,3 +114,129 @@ test "input that can't be read ends with 2, and says where it is" with scenarios
     expect run_command("rounds pattern --cast-on 0").exit_code == 2
   })
 }
+
+// It grows evenly from 8 stitches at the crown to 64, and ends with the ribbing.
+fn top_down(ribbing: Str = "*k2, p2*", decorations: Str = "none") -> Text {
+  """
+    cast on: 8
+    round 1: *kfb*
+    round 2: *k1, kfb*
+    round 3: *k2, kfb*
+    round 4: *k3, kfb*
+    round 5: *k4, kfb*
+    round 6: *k5, kfb*
+    round 7: *k6, kfb*
+    rounds 8-31: knit
+    rounds 32-37: {ribbing}
+    finish: gather
+    decorations: {decorations}
+    """
+}
+
+// Runs a command on this pattern, with an acrylic yarn and a hospital that has just one size.
+fn expect_answer(pattern: Str, command: Str, exit_code: u8, stdout: Str) {
+  hospital = """
+    size newborn: 12-13.5 in around, 5-6.5 in tall
+    forbidden fibers: animal
+    forbidden decorations: pompom
+    seams: flat
+    holes: none
+    """
+  scenarios.run(main, autostart: false, () => {
+    write_file("pattern", pattern)
+    write_file("yarn", "contents: 100% acrylic\nstitches per inch: 5")
+    write_file("hospital", hospital)
+    expect run_command(command) == CommandResult { exit_code, stdout }
+  })
+}
+
+test "a top-down hat can't be sized, on its own cast-on or on a brim's" with scenarios {
+  (option, left) = each(("", 24), (" --cast-on 60", 180))
+  stdout = """
+    This hat qualifies for no size.
+    Round 2 leaves {left} stitches, more than twice the cast-on. Only a hat knitted from the brim up can be sized.
+
+    newborn: 12-13.5 in around, 5-6.5 in tall
+      No cast-on that works with this pattern would fit.
+
+    """
+  expect_answer(top_down(), "check pattern yarn hospital{option}", 1, stdout)
+}
+
+test "a beret may grow to exactly twice its cast-on" with scenarios {
+  beret = """
+    cast on: 64
+    rounds 1-8: *k2, p2*
+    round 9: *kfb*
+    rounds 10-33: knit
+    round 34: *k2tog*
+    round 35: *k2tog*
+    round 36: *k2tog*
+    round 37: *k2tog*
+    finish: gather
+    decorations: none
+    """
+  stdout = """
+    This hat qualifies for: newborn.
+    Washed, it's about 12.8 in around and 5.55 in tall, and stretches to 16 in.
+
+    """
+  expect_answer(beret, "check pattern yarn hospital", 0, stdout)
+}
+
+test "a hat that grows too much is given a cast-on on which it doesn't" with scenarios {
+  slouchy = """
+    cast on: 60
+    rounds 1-8: knit
+    rounds 9-10: (kfb) 31 times, knit to end
+    rounds 11-37: knit
+    finish: gather
+    decorations: none
+    """
+  stdout = """
+    This hat qualifies for no size.
+    Round 10 leaves 122 stitches, more than twice the cast-on. Only a hat knitted from the brim up can be sized.
+
+    newborn: 12-13.5 in around, 5-6.5 in tall
+      Cast on 62 stitches, and it will fit.
+
+    """
+  expect_answer(slouchy, "check pattern yarn hospital", 1, stdout)
+}
+
+test "what's forbidden in a top-down hat comes first, and there's no advice" with scenarios {
+  stdout = """
+    This hat can't be accepted in any size.
+      Forbidden decoration: pompom
+    Round 2 leaves 24 stitches, more than twice the cast-on. Only a hat knitted from the brim up can be sized.
+
+    """
+  expect_answer(top_down(decorations: "pompom"), "check pattern yarn hospital", 1, stdout)
+}
+
+test "a top-down hat that can't be knitted is only told why not" with scenarios {
+  stdout = """
+    This hat qualifies for no size.
+    Round 32 starts with 64 stitches, but needs a multiple of 5.
+
+    newborn: 12-13.5 in around, 5-6.5 in tall
+      No cast-on that works with this pattern would fit.
+
+    """
+  expect_answer(top_down(ribbing: "*k3, p2*"), "check pattern yarn hospital", 1, stdout)
+}
+
+test "rounds follows a top-down hat like any other" with scenarios {
+  stdout = """
+    cast on       8
+    round 1      16
+    round 2      24
+    round 3      32
+    round 4      40
+    round 5      48
+    round 6      56
+    rounds 7-37  64
+
+    """
+  expect_answer(top_down(), "rounds pattern", 0, stdout)
+}
