@@ -45,6 +45,11 @@ pub fn Hospital.judge(self, pattern: Pattern, yarn: Yarn) -> Report {
   claim result.progress == pattern.follow()
   claim if result.verdict is :qualifies(_) { result.progress.snag is none }
 
+  // A hat qualifies only if no round leaves more than twice its cast-on.
+  claim if result.verdict is :qualifies(_) {
+    every count in result.progress.counts { count <= 2 * pattern.cast_on }
+  }
+
   // A misfit gets advice for every size.
   claim if result.verdict is :misfit(advice) {
     advice.size == @bands.size and every at, band in @bands {
@@ -81,6 +86,18 @@ pub proof fn a_suggestion_qualifies(
           and at < advice.size
           and advice[at].remedy == :cast_on(count) {
         second.verdict is :qualifies(bands) and bands.has(advice[at].band)
+      }
+    }
+  }
+}
+
+// Nobody is told that a giant hat will do. No round of one that qualifies is over twice as far
+// around as its size allows, apart from a hundredth of an inch that comes of rounding.
+pub proof fn no_giant_qualifies(hospital: Hospital, pattern: Pattern, yarn: Yarn) {
+  claim if hospital.judge(pattern, yarn).verdict is :qualifies(bands) {
+    every band in bands {
+      every count in pattern.follow().counts {
+        yarn.fabric().width(count).units <= 2 * band.around.high.units + 1
       }
     }
   }

@@ -43,9 +43,12 @@ fn Sketch.text(self, cast_on: Int) -> Text {
   text + "finish: {if @is_grafted { "graft" } else { "gather" }}\ndecorations: none"
 }
 
-// The stitches that are left at the top, or none if she gets stuck.
-fn Sketch.knit(self, cast_on: Int) -> Int? {
-  var left = cast_on
+// The stitches that are left at the top, and the most that were ever on her needles between rounds.
+data Knitted { top: Int, most: Int }
+
+// Returns none if she gets stuck.
+fn Sketch.knit(self, cast_on: Int) -> Knitted? {
+  var left = cast_on, most = cast_on
   for row in @rows {
     var right = 0
     work(row.opening, edit left, edit right)
@@ -57,9 +60,10 @@ fn Sketch.knit(self, cast_on: Int) -> Int? {
     work(row.closing, edit left, edit right)
     if left != 0 { return none }
     left = right
+    most = max(most, left)
   }
 
-  if @is_grafted and left % 2 == 1 { none } else { left }
+  if @is_grafted and left % 2 == 1 { none } else { Knitted { top: left, most } }
 }
 
 fn work(moves: [Move], edit left: Int, edit right: Int) {
@@ -81,7 +85,10 @@ const hospital_text = """
   """
 
 fn Sketch.fits(self, cast_on: Int) -> Bool {
-  69 <= cast_on <= 84 and 36 <= @plain_rounds() + @rows.size <= 40 and @knit(cast_on) is not none
+  69 <= cast_on <= 84
+    and 36 <= @plain_rounds() + @rows.size <= 40
+    and @knit(cast_on) is some(knitted)
+    and knitted.most <= 2 * cast_on
 }
 
 fn judge(pattern_text: Str) -> Report {
@@ -91,7 +98,7 @@ fn judge(pattern_text: Str) -> Report {
 fn expect_agreement(sketch: Sketch, cast_on: Int) {
   report = judge(sketch.text(cast_on))
   top: Int? = if report.progress.snag is none { report.progress.stitches_left() } else { none }
-  expect top == sketch.knit(cast_on)
+  expect top == sketch.knit(cast_on)?.top
   if sketch.fits(cast_on) {
     expect report.verdict is :qualifies([_])
     return
@@ -114,6 +121,17 @@ test "a plain crown gets her answer on each side of the band's edges" {
   ]
   sketch = Sketch { is_long: each(false, true), rows: rows[..each(0..=2)], is_grafted: false }
   expect_agreement(sketch, each(67, 68, 69, 72, 84, 85))
+}
+
+// It doubles, give or take a stitch or two, and may then narrow again.
+test "a hat that grows gets her answer on each side of twice its cast-on" {
+  opening: Few = each([:knit], [], [:eyelet], [:eyelet, :eyelet])
+  rows = [
+    Row { opening, anchor: :increase, more: [], closing: [] },
+    Row { opening: [], anchor: :decrease, more: [], closing: [] },
+  ]
+  sketch = Sketch { is_long: false, rows: rows[..each(1, 2)], is_grafted: false }
+  expect_agreement(sketch, each(8, 72))
 }
 
 // Changes one byte of one of the three texts, or cuts it short there.
