@@ -17,23 +17,24 @@
    round, and my hat qualifies for no size.
 2. A forbidden fiber or decoration fails my hat whatever its size, however little of it there is and
    however it's spelled. So does a hole or a seam that the hospital doesn't take.
-3. I'm told that my hat qualifies for a size exactly when its washed and stretched measurements are
-   within that size's band.
+3. I'm told that my hat qualifies for a size exactly when it can be sized, and its washed and
+   stretched measurements are within that size's band.
 4. A suggested stitch count is a whole number that works with every repeat and decrease. If I cast
    it on and change nothing else, my hat qualifies for that size.
-5. If a different stitch count is all that my hat needs, I'm given one.
+5. If a different stitch count is all that my hat needs, I'm given the nearest.
 6. A line or a word that the program doesn't understand is never skipped or guessed at.
+7. A hat with a round of more than twice its cast-on can't be sized, and never qualifies for a size.
 
 ## Other rules that a user would notice
-- Hats are knitted from the brim up. A top-down pattern would be measured at its crown, and so fit
-  no size.
+- A hat that grows too much to be sized is told so after anything that's forbidden. If it can't be
+  knitted to its end, it's only told why not.
 - Width is stitches over gauge, less shrinkage. Ribbing and lace are treated like plain knitting.
 - Unless it's given, there are 4 rounds to the inch for every 3 stitches.
 - Gauge is from before washing. A fabric shrinks equally both ways, and a negative shrinkage means
   that it grows.
 - A blend's shrinkage and stretch are its fibers' figures, weighted by their shares.
 - Both the cast-on edge and the narrowest round in the lowest third have to be within a band. That
-  round is also the one that has to stretch. A hat may widen above its brim.
+  round is also the one that has to stretch. Above its brim, a hat may widen to twice its cast-on.
 - Height counts every round, including the crown's, with the brim unfolded.
 - Lengths are in inches. An estimate is rounded to the nearest hundredth before it's judged, and a
   band includes its ends.
@@ -51,7 +52,7 @@
 - A rule about viscose covers bamboo. Both count as plant fibers, and metallic thread as synthetic.
 - If something is both allowed and forbidden, it's forbidden.
 - Suggestions are made only if nothing is forbidden and no size qualifies. They're also made for a
-  pattern that doesn't come out even.
+  pattern that doesn't come out even, or that grows too much to be sized.
 - Of two counts that are equally near the pattern's, the larger is suggested.
 - If the height is wrong for a size, the nearest number of rounds is suggested in place of a cast-
   on.

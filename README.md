@@ -50,6 +50,10 @@ name that isn't known is refused, with a list of those that are.
 - The finish is `gather`, `graft`, `whip stitch` (a flat seam) or `three-needle bind-off` (a raised
   one). A graft and a three-needle bind-off need an even number of stitches.
 - `seams` is optional, and lists any other seams as `flat` or `raised`. `decorations` may be `none`.
+- A pattern doesn't say which way up it is, so a hat can't be sized if any round leaves more than
+  twice its cast-on, as a top-down one does. It qualifies for no size, and `check` names the first
+  such round in place of the measurements. Exactly twice is fine, as in a beret. A count is suggested
+  only if the hat keeps this limit on that count. `rounds` has no such limit.
 
 **The yarn** needs only its first two lines. The rest replace estimates with what a swatch showed.
 
@@ -99,7 +103,10 @@ These hold whenever the library gives an answer, about the pattern, yarn and rul
   qualifies for no size.
 - A forbidden fiber, decoration or seam fails the hat whatever its size, and is named. No other fiber,
   decoration or seam is named. Where no holes are allowed, any hole that was found fails it too.
-- A hat that breaks no rule qualifies for just those sizes whose bands hold its estimated measurements.
+- A hat with a round of more than twice its cast-on qualifies for no size. So no round of a hat that
+  qualifies is estimated at over twice as far around as its size allows, plus 0.01 in for rounding.
+- Any other hat that can be knitted and breaks no rule qualifies for just those sizes whose bands hold
+  its estimated measurements.
 - A suggested cast-on is a whole number that works with every round and the finish, and the hat then
   qualifies for that size. If an allowed hat fits no size, each size that any cast-on up to 10,000
   would fit gets the nearest such count.
@@ -111,7 +118,8 @@ These hold whenever the library gives an answer, about the pattern, yarn and rul
 - How many stitches each kind of stitch uses and makes.
 - Finding holes, and holding their width against a limit.
 - The arithmetic of the estimates. The figures for each fiber haven't been checked against real yarn.
-- The wording of reports, and the command.
+- The wording of reports, including which round is named as more than twice the cast-on.
+- The command.
 
 Generated patterns are also compared with a model that knits them one stitch at a time. Overflow and
 indexes that aren't proved safe are checked at run time.

@@ -10,7 +10,7 @@ pub type Remedy =
 
 pub data Advice { band: Band, remedy: Remedy? }
 
-// Whether the pattern can be knitted to its end, and then makes a hat of this size.
+// Whether the pattern can be knitted to its end and measured, and then makes a hat of this size.
 pub fn fits(pattern: Pattern, fabric: Fabric, band: Band) -> Bool {
   measure(pattern, fabric) is some(hat) and band.takes(hat)
 }

@@ -19,6 +19,12 @@ test "a suggestion works with every repeat and decrease, and with the finish" {
 
 test "a tie goes to the larger count" { expect remedy(66, "round 36: *k2, p2*") == :cast_on(68) }
 
+test "a count that the hat would more than double is passed over" {
+  added = each(62..=71)
+  crown = "round 36: (m1) {added} times, knit to end"
+  expect remedy(40, crown) == if added <= 70 { :cast_on(added) } else { none }
+}
+
 test "nothing is suggested if no count works" {
   expect remedy(60, "round 36: *k10, k2tog*") is none
   expect remedy(80, "round 36: (k6, k2tog) 10 times") is none
@@ -27,4 +33,5 @@ test "nothing is suggested if no count works" {
 test "the wrong height takes other rounds, and not other stitches" {
   expect remedy(64, "rounds 36-50: purl") == :rounds(40)
   expect advise(hat(80, "round 1: knit"), worsted().fabric(), newborn) == :rounds(34)
+  expect advise(hat(8, "rounds 1-3: *kfb*"), worsted().fabric(), newborn) == :rounds(34)
 }

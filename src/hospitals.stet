@@ -11,9 +11,9 @@ pub data Hospital { bands: List<Band>, policy: Policy }
 pub type Verdict =
   | refused(List<Breach>)  // No size would help.
   | qualifies(List<Band>)
-  | misfit(List<Advice>)  // It's allowed, but it can't be knitted or it's no size that's wanted.
+  | misfit(List<Advice>)  // It's allowed, but it can't be measured or it's no size that's wanted.
 
-// There are no measurements if the knitting hits a snag.
+// There are no measurements if the knitting hits a snag, or has an overgrown round.
 pub data Report { progress: Progress, measurements: Measurements?, verdict: Verdict }
 
 pub fn Hospital.judge(self, pattern: Pattern, yarn: Yarn) -> Report {
@@ -94,10 +94,12 @@ pub proof fn a_suggestion_qualifies(
 // Nobody is told that a giant hat will do. No round of one that qualifies is over twice as far
 // around as its size allows, apart from a hundredth of an inch that comes of rounding.
 pub proof fn no_giant_qualifies(hospital: Hospital, pattern: Pattern, yarn: Yarn) {
-  claim if hospital.judge(pattern, yarn).verdict is :qualifies(bands) {
-    every band in bands {
-      every count in pattern.follow().counts {
-        yarn.fabric().width(count).units <= 2 * band.around.high.units + 1
+  claim if hospital.judge(pattern, yarn) returns report {
+    if report.verdict is :qualifies(bands) {
+      every band in bands {
+        every count in pattern.follow().counts {
+          yarn.fabric().width(count).units <= 2 * band.around.high.units + 1
+        }
       }
     }
   }

@@ -58,6 +58,11 @@ pub data Progress { counts: List<Count>, snag: Snag? } where counts.size >= 1
 pub fn Progress.rounds_done(self) -> Int { @counts.size - 1 }
 pub fn Progress.stitches_left(self) -> Count { @counts[@counts.size - 1] }
 
+// The first round that leaves more than twice the cast-on, which then can't be taken for a brim.
+pub fn Progress.overgrown_round(self) -> Int? {
+  @counts.find_where(count => count > 2 * @counts[0])
+}
+
 // Whether each count is what its round makes of the count before it.
 pub spec fn Pattern.gives(self, counts: [Count]) -> Bool {
   counts.size <= @rounds.size + 1

@@ -1,6 +1,6 @@
 // A hat's measurements, and the size bands that they're held against.
 import ./patterns { Pattern }
-import ./yarns { Fabric, Inches }
+import ./yarns { Fabric, Inches, width_at_most_doubles }
 
 // Both ends are included.
 pub data Span { low: Inches, high: Inches } where low <= high
@@ -17,9 +17,12 @@ pub data Measurements {
   tall: Inches,       // From the brim to the top, with the brim unfolded.
 }
 
-// Estimates the washed hat. Returns none if the pattern can't be knitted.
+// Estimates the washed hat. Returns none if the pattern can't be knitted, or if it grows too much
+// to be sized by its cast-on, as one that starts at the crown does.
 pub fn measure(pattern: Pattern, fabric: Fabric) -> Measurements? {
-  claim (result is none) == (pattern.follow().snag is not none)
+  claim (result is none)
+    == (pattern.follow().snag is not none
+      or pattern.follow().counts.any(count => count > 2 * pattern.cast_on))
 
   // No round in the lowest third is tighter than the knitter is told.
   claim if result is some(hat) {
@@ -28,8 +31,18 @@ pub fn measure(pattern: Pattern, fabric: Fabric) -> Measurements? {
     }
   }
 
+  // No round at all is over twice as wide as she's told, apart from rounding.
+  claim if result is some(hat) {
+    every count in pattern.follow().counts { fabric.width(count).units <= 2 * hat.brim.units + 1 }
+  }
+
   progress = pattern.follow()
-  if progress.snag is not none { return none }
+  if progress.snag is not none or progress.overgrown_round() is not none { return none }
+  prove every count in progress.counts {
+    fabric.width(count).units <= 2 * fabric.width(pattern.cast_on).units + 1
+  } by {
+    width_at_most_doubles(fabric, pattern.cast_on, count)
+  }
 
   // The lowest third has to go over the head. Above that, a hat may narrow as it likes.
   fewest = progress.counts[..=pattern.rounds.size / 3].min() else panic("there's a cast-on")

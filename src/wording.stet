@@ -21,6 +21,8 @@ pub fn describe_report(pattern: Pattern, report: Report) -> Text {
 
   if report.progress.snag is some(snag) {
     lines.push(describe_snag(pattern, report.progress, snag))
+  } else if report.progress.overgrown_round() is some(round) {
+    lines.push(describe_overgrowth(round, report.progress.counts[round]))
   }
 
   if report.measurements is some(hat) { lines.push(describe_measurements(hat)) }
@@ -38,6 +40,10 @@ fn describe_breach(breach: Breach) -> Text {
     :seam(seam) => "  Forbidden seam: {seam.name}"
     :hole(round, width) => "  Forbidden hole: about {number(width)} in wide, in round {round}"
   }
+}
+
+fn describe_overgrowth(round: Int, left: Int) -> Text {
+  "Round {round} leaves {stitches(left)}, more than twice the cast-on. Only a hat knitted from the brim up can be sized."
 }
 
 fn describe_measurements(hat: Measurements) -> Text {

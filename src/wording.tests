@@ -20,6 +20,16 @@ test "a snag says what the round needs" {
     == "The last round leaves 9 stitches, but the finish needs an even number."
 }
 
+test "an overgrown round isn't mentioned if there's a snag of any kind" {
+  (cast_on, finish, snag) = each(
+    (2000, "gather", "Round 3 would leave more than 10,000 stitches."),
+    (8, "graft", "The last round leaves 63 stitches, but the finish needs an even number."),
+  )
+  pattern = hat(cast_on, "rounds 1-2: *kfb*\nround 3: k1, *kfb*", finish)
+  report = Hospital { bands: [], policy: Policy {} }.judge(pattern, worsted())
+  expect describe_report(pattern, report) == "This hat qualifies for no size.\n{snag}\n"
+}
+
 test "a hat that narrows is given both widths, and is told if nothing would fit" {
   pattern = hat(64, "round 1: *k2tog*\nrounds 2-40: knit")
   hospital = Hospital { bands: [Band { ..newborn, name: "new\u{1b}born" }], policy: Policy {} }

@@ -78,3 +78,10 @@ pub proof fn widths_are_in_order(fabric: Fabric, fewer: Count, more: Count) {
   claim fabric.width(fewer) <= fabric.width(more)
   claim fabric.width(fewer) <= fabric.stretched_width(fewer)
 }
+
+// Up to twice the stitches make up to twice the width, and at most a hundredth more by rounding.
+pub proof fn width_at_most_doubles(fabric: Fabric, fewer: Count, more: Count) {
+  claim if more <= 2 * fewer {
+    fabric.width(more).units <= 2 * fabric.width(fewer).units + 1
+  }
+}
