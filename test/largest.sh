@@ -27,3 +27,11 @@ code=0
 "$PROGRAM" check searched yarn hospital > out || code=$?
 [ "$code" = 1 ]
 grep -q 'Cast on 4 stitches' out
+
+# On any count below 5,000, it's only the last round that leaves more than twice the cast-on.
+write_pattern 'knit' '(m1) 5000 times, knit to end' > overgrown
+code=0
+"$PROGRAM" check overgrown yarn hospital --cast-on 2 > out || code=$?
+[ "$code" = 1 ]
+grep -q '^Round 10000 leaves 5,002 stitches, more than twice the cast-on' out
+grep -q 'Cast on 5,000 stitches' out
