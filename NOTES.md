@@ -1,16 +1,7 @@
 # Notes
 
 ## Open questions about the spec
-1. **Does a size band describe the hat or the head?** We take it as the washed hat, which is what a
-   coordinator can measure. A band may also say how far the hat has to stretch.
-2. **How much does a fiber shrink and stretch?** The spec gives no figures. Those in src/fibers.stet
-   are rules of thumb, and not measurements, so someone who knows textiles should review them. A
-   knitter's own swatch overrides them.
-3. **Does a ban on wool cover alpaca, mohair or cashmere?** We say no. It covers sheep's wool,
-   including merino and superwash. A ban on `animal` fibers covers them all.
-4. **May there be a largest number?** The spec gives none, but repeats are written out in memory, so
-   a few digits could ask for gigabytes. A count, gauge or percentage beyond 10,000 is refused, and
-   so is a round of more stitches than that, which would be over 80 feet around even in fine yarn.
+None.
 
 ## Rules that must always hold
 1. Each round uses exactly the stitches that the one before it left. If it can't, I'm told which
@@ -32,6 +23,7 @@
 - Unless it's given, there are 4 rounds to the inch for every 3 stitches.
 - Gauge is from before washing. A fabric shrinks equally both ways, and a negative shrinkage means
   that it grows.
+- Each fiber's shrinkage and stretch, in src/fibers.stet, are rules of thumb and not measurements.
 - A blend's shrinkage and stretch are its fibers' figures, weighted by their shares.
 - Both the cast-on edge and the narrowest round in the lowest third have to be within a band. That
   round is also the one that has to stretch. Above its brim, a hat may widen to twice its cast-on.
@@ -39,6 +31,8 @@
 - Lengths are in inches. An estimate is rounded to the nearest hundredth before it's judged, and a
   band includes its ends.
 - A number in a file has at most two decimals. A band's lengths have no upper limit.
+- A count, gauge or percentage beyond 10,000 is refused, and so is a round of more stitches than
+  that. Repeats are written out in memory, so a few digits could otherwise ask for gigabytes.
 - An uncounted repeat is worked at least once. Brackets nest at most 100 deep.
 - In `rounds 3-7: repeat rounds 1-2`, the last turn may be cut short, but the first may not.
 - A bare `k` or `p` among other stitches is refused, since it might mean one stitch or all that are
@@ -47,6 +41,8 @@
   assumed to be worked at least twice for this, so that the cast-on makes no difference.
 - A yarn's contents have to add up to 100%, and each fiber has to be named. "Other fibers" is
   refused.
+- A ban on wool covers only sheep's wool, including merino and superwash. A ban on `animal` fibers
+  also covers alpaca, mohair, cashmere and the rest.
 - A ban on merino or lambswool bans all wool, since a label needn't say which it is. An allowed list
   takes only a fiber's main name, so that allowing merino can't allow all wool.
 - A rule about viscose covers bamboo. Both count as plant fibers, and metallic thread as synthetic.
