@@ -24,12 +24,13 @@ None.
 - Gauge is from before washing. A fabric shrinks equally both ways, and a negative shrinkage means
   that it grows.
 - Each fiber's shrinkage and stretch, in src/fibers.stet, are rules of thumb and not measurements.
-- A blend's shrinkage and stretch are its fibers' figures, weighted by their shares.
+- A blend's shrinkage and stretch are its fibers' figures, weighted by their shares, to the nearest
+  hundredth of a percent.
 - Both the cast-on edge and the narrowest round in the lowest third have to be within a band. That
   round is also the one that has to stretch. Above its brim, a hat may widen to twice its cast-on.
 - Height counts every round, including the crown's, with the brim unfolded.
-- Lengths are in inches. An estimate is rounded to the nearest hundredth before it's judged, and a
-  band includes its ends.
+- Lengths are in inches. An estimate is rounded to the nearest hundredth before it's judged, with a
+  half going up. A band includes its ends.
 - A number in a file has at most two decimals. A band's lengths have no upper limit.
 - A count, gauge or percentage beyond 10,000 is refused, and so is a round of more stitches than
   that. Repeats are written out in memory, so a few digits could otherwise ask for gigabytes.

@@ -1,4 +1,5 @@
 // A knitter's yarn and gauge, and the size of the fabric that they make.
+import ./estimates
 import ./fibers { Fiber }
 import ./rounds { Count, max_count }
 
@@ -40,6 +41,18 @@ pub data Fabric {
 
 // What she didn't measure is estimated from the fibers.
 pub fn Yarn.fabric(self) -> Fabric {
+  claim result.stitches_per_inch == @stitches_per_inch
+  claim result.rounds_per_inch == @rounds_per_inch
+  claim match @shrinkage {
+    some(measured) => result.shrinkage == measured
+    none => estimates.exact_shrinkage(@contents).rounds_to(result.shrinkage.units)
+  }
+
+  claim match @stretch {
+    some(measured) => result.stretch == measured
+    none => estimates.exact_stretch(@contents).rounds_to(result.stretch.units)
+  }
+
   Fabric {
     stitches_per_inch: @stitches_per_inch,
     rounds_per_inch: @rounds_per_inch,
@@ -55,15 +68,21 @@ fn Yarn.blend(self, percent_of: fn(Fiber) -> u8) -> Percent {
 }
 
 pub fn Fabric.width(self, stitches: Count) -> Inches {
+  claim estimates.exact_width(self, stitches).rounds_to(result.units)
+
   Inches.units(stitches * (whole - @shrinkage.units)).div(@stitches_per_inch.units, :half_up)
 }
 
 pub fn Fabric.stretched_width(self, stitches: Size) -> Inches {
+  claim estimates.exact_stretched_width(self, stitches).rounds_to(result.units)
+
   scaled = stitches * (whole - @shrinkage.units) * (whole + @stretch.units)
   Inches.units(scaled).div(@stitches_per_inch.units * whole, :half_up)
 }
 
 pub fn Fabric.height(self, rounds: Count) -> Inches {
+  claim estimates.exact_height(self, rounds).rounds_to(result.units)
+
   scaled = Inches.units(rounds * (whole - @shrinkage.units))
   if @rounds_per_inch is some(measured) { return scaled.div(measured.units, :half_up) }
 
@@ -71,12 +90,14 @@ pub fn Fabric.height(self, rounds: Count) -> Inches {
   (scaled * 3).div(@stitches_per_inch.units * 4, :half_up)
 }
 
-// Stretching never makes a hat smaller, and nor do more stitches.
-pub proof fn widths_are_in_order(fabric: Fabric, fewer: Count, more: Count) {
+// Stretching never makes a hat smaller, and nor do more stitches or rounds.
+pub proof fn lengths_are_in_order(fabric: Fabric, fewer: Count, more: Count) {
   require fewer <= more
 
   claim fabric.width(fewer) <= fabric.width(more)
   claim fabric.width(fewer) <= fabric.stretched_width(fewer)
+  claim fabric.stretched_width(fewer) <= fabric.stretched_width(more)
+  claim fabric.height(fewer) <= fabric.height(more)
 }
 
 // Up to twice the stitches make up to twice the width, and at most a hundredth more by rounding.
