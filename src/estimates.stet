@@ -12,6 +12,23 @@ pub spec fn Fraction.rounds_to(self, hundredths: Int) -> Bool {
   (2 * hundredths - 1) * @under <= 200 * @over < (2 * hundredths + 1) * @under
 }
 
+// Whether it's at least this many hundredths, or short of that by no more than half of one.
+pub spec fn Fraction.reaches(self, hundredths: Int) -> Bool {
+  200 * @over >= (2 * hundredths - 1) * @under
+}
+
+// Whether it's beyond this many hundredths by half of one, or more.
+pub spec fn Fraction.passes(self, hundredths: Int) -> Bool {
+  200 * @over >= (2 * hundredths + 1) * @under
+}
+
+pub proof fn rounding_keeps_order(exact: Fraction, rounded: Int, limit: Int) {
+  require exact.rounds_to(rounded)
+
+  claim exact.reaches(limit) == (rounded >= limit)
+  claim exact.passes(limit) == (rounded > limit)
+}
+
 // A count over a gauge, less shrinkage. A Decimal's `units` are hundredths.
 spec fn washed(fabric: Fabric, count: Int, gauge_units: Int) -> Fraction {
   Fraction { over: 100 * count, under: gauge_units }.times(10_000 - fabric.shrinkage.units, 10_000)

@@ -4,6 +4,7 @@ import ./patterns { Pattern, Progress }
 import ./policies { Breach, Policy }
 import ./rounds { Count }
 import ./sizes { Band, Measurements, measure }
+import ./wearing { goes_on, what_is_taken_goes_on }
 import ./yarns { Yarn }
 
 pub data Hospital { bands: List<Band>, policy: Policy }
@@ -100,6 +101,23 @@ pub proof fn no_giant_qualifies(hospital: Hospital, pattern: Pattern, yarn: Yarn
         every count in pattern.follow().counts {
           yarn.fabric().width(count).units <= 2 * band.around.high.units + 1
         }
+      }
+    }
+  }
+}
+
+// Nobody is told to knit a hat that won't go on.
+pub proof fn a_qualifying_hat_goes_on(hospital: Hospital, pattern: Pattern, yarn: Yarn) {
+  claim if hospital.judge(pattern, yarn) returns report {
+    if report.verdict is :qualifies(bands) {
+      every band in bands { goes_on(pattern.follow().counts, yarn.fabric(), band) }
+    }
+  }
+
+  if hospital.judge(pattern, yarn) returns report {
+    if report.verdict is :qualifies(bands) {
+      prove every band in bands { goes_on(pattern.follow().counts, yarn.fabric(), band) } by {
+        what_is_taken_goes_on(pattern, yarn.fabric(), band)
       }
     }
   }

@@ -1,6 +1,7 @@
 // A hat's measurements, and the size bands that they're held against.
 import ./patterns { Pattern }
-import ./yarns { Fabric, Inches, width_at_most_doubles }
+import ./yarns { Fabric, Inches, lengths_are_in_order, width_at_most_doubles }
+import ./rounds { Count }
 
 // Both ends are included.
 pub data Span { low: Inches, high: Inches } where low <= high
@@ -17,6 +18,14 @@ pub data Measurements {
   tall: Inches,       // From the brim to the top, with the brim unfolded.
 }
 
+// `counts` are a whole hat's, so they're the cast-on and then one for each round.
+pub spec fn is_fewest_in_lowest_third(counts: [Count], fewest: Int) -> Bool {
+  rounds = counts.size - 1
+  (any at, count in counts { 3 * at <= rounds and count == fewest }) and every at, count in counts {
+    if 3 * at <= rounds { fewest <= count }
+  }
+}
+
 // Estimates the washed hat. Returns none if the pattern can't be knitted, or if it grows too much
 // to be sized by its cast-on, as one that starts at the crown does.
 pub fn measure(pattern: Pattern, fabric: Fabric) -> Measurements? {
@@ -24,10 +33,26 @@ pub fn measure(pattern: Pattern, fabric: Fabric) -> Measurements? {
     == (pattern.follow().snag is not none
       or pattern.follow().counts.any(count => count > 2 * pattern.cast_on))
 
+  // The brim is the cast-on edge, and every round counts toward the height.
+  claim if result is some(hat) {
+    hat.brim == fabric.width(pattern.cast_on) and hat.tall == fabric.height(pattern.rounds.size)
+  }
+
+  // The other two are of the round in the lowest third that has the fewest stitches.
+  claim if result is some(hat) {
+    any fewest in pattern.follow().counts {
+      is_fewest_in_lowest_third(pattern.follow().counts, fewest)
+        and hat.narrowest == fabric.width(fewest)
+        and hat.stretched == fabric.stretched_width(fewest)
+    }
+  }
+
   // No round in the lowest third is tighter than the knitter is told.
   claim if result is some(hat) {
     every at, count in pattern.follow().counts {
-      if 3 * at <= pattern.rounds.size { hat.narrowest <= fabric.width(count) }
+      if 3 * at <= pattern.rounds.size {
+        hat.narrowest <= fabric.width(count) and hat.stretched <= fabric.stretched_width(count)
+      }
     }
   }
 
@@ -46,6 +71,15 @@ pub fn measure(pattern: Pattern, fabric: Fabric) -> Measurements? {
 
   // The lowest third has to go over the head. Above that, a hat may narrow as it likes.
   fewest = progress.counts[..=pattern.rounds.size / 3].min() else panic("there's a cast-on")
+  prove every count in progress.counts {
+    if fewest <= count {
+      fabric.width(fewest) <= fabric.width(count)
+        and fabric.stretched_width(fewest) <= fabric.stretched_width(count)
+    }
+  } by {
+    lengths_are_in_order(fabric, fewest, count)
+  }
+
   Measurements {
     brim: fabric.width(pattern.cast_on),
     narrowest: fabric.width(fewest),
@@ -58,6 +92,12 @@ pub type Miss = too_narrow | too_wide | too_short | too_tall | too_stiff
 
 // Each way in which the hat is outside the band.
 pub fn Band.misses(self, hat: Measurements) -> List<Miss> {
+  claim result.has(:too_narrow) == (hat.brim < @around.low or hat.narrowest < @around.low)
+  claim result.has(:too_wide) == (hat.brim > @around.high or hat.narrowest > @around.high)
+  claim result.has(:too_short) == (hat.tall < @tall.low)
+  claim result.has(:too_tall) == (hat.tall > @tall.high)
+  claim result.has(:too_stiff) == (@stretches_to is some(head) and hat.stretched < head)
+
   var misses = List<Miss>()
   if min(hat.brim, hat.narrowest) < @around.low { misses.push(:too_narrow) }
   if max(hat.brim, hat.narrowest) > @around.high { misses.push(:too_wide) }
