@@ -15,15 +15,36 @@ pub fn fits(pattern: Pattern, fabric: Fabric, band: Band) -> Bool {
   measure(pattern, fabric) is some(hat) and band.takes(hat)
 }
 
+// Whether `count` is nearer to `start` than `other` is, or is as near and no smaller.
+pub spec fn is_preferred(count: Int, other: Int, start: Int) -> Bool {
+  (count - start).abs() < (other - start).abs()
+    or ((count - start).abs() == (other - start).abs() and count >= other)
+}
+
+spec fn is_right_height(rounds: Count, fabric: Fabric, band: Band) -> Bool {
+  band.tall.low <= fabric.height(rounds) <= band.tall.high
+}
+
 pub fn advise(pattern: Pattern, fabric: Fabric, band: Band) -> Remedy? {
   claim if result is some(:cast_on(count)) { fits(pattern.with_cast_on(count), fabric, band) }
-  claim if result is some(:rounds(count)) { band.tall.has(fabric.height(count)) }
 
   // If any cast-on fits, the nearest is suggested.
   claim every other: Count {
     if fits(pattern.with_cast_on(other), fabric, band) {
-      result is some(:cast_on(count))
-        and (count - pattern.cast_on).abs() <= (other - pattern.cast_on).abs()
+      result is some(:cast_on(count)) and is_preferred(count, other, pattern.cast_on)
+    }
+  }
+
+  // Other rounds are suggested only if the height is wrong, and they mend it.
+  claim if result is some(:rounds(count)) {
+    is_right_height(count, fabric, band) and not is_right_height(pattern.rounds.size, fabric, band)
+  }
+
+  // If any number of rounds would mend it, the nearest is suggested.
+  claim every other: Count {
+    if is_right_height(other, fabric, band)
+        and not is_right_height(pattern.rounds.size, fabric, band) {
+      result is some(:rounds(count)) and is_preferred(count, other, pattern.rounds.size)
     }
   }
 
@@ -45,9 +66,7 @@ pub fn advise(pattern: Pattern, fabric: Fabric, band: Band) -> Remedy? {
 fn nearest(start: Count, accepts: pure fn(Count) -> Bool) -> Count? {
   claim if result is some(count) { accepts(count) }
   claim every other: Count {
-    if accepts(other) {
-      result is some(count) and (count - start).abs() <= (other - start).abs()
-    }
+    if accepts(other) { result is some(count) and is_preferred(count, other, start) }
   }
 
   for distance in 0..max_count {

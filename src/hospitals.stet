@@ -1,5 +1,5 @@
 // The library's main call, which judges a pattern and a yarn by a hospital's requirements.
-import ./advice { Advice, advise }
+import ./advice { Advice, advise, is_preferred }
 import ./patterns { Pattern, Progress }
 import ./policies { Breach, Policy }
 import ./rounds { Count }
@@ -87,6 +87,26 @@ pub proof fn a_suggestion_qualifies(
           and at < advice.size
           and advice[at].remedy == :cast_on(count) {
         second.verdict is :qualifies(bands) and bands.has(advice[at].band)
+      }
+    }
+  }
+}
+
+// Nobody gives up on a hat that another cast-on would save, or changes it by more than she has to.
+pub proof fn no_cast_on_is_overlooked(
+  hospital: Hospital,
+  pattern: Pattern,
+  yarn: Yarn,
+  at: Size,
+  other: Count,
+) {
+  claim if hospital.judge(pattern, yarn) returns first {
+    if hospital.judge(pattern.with_cast_on(other), yarn) returns second {
+      if first.verdict is :misfit(advice)
+          and at < advice.size
+          and second.verdict is :qualifies(bands)
+          and bands.has(advice[at].band) {
+        advice[at].remedy is some(:cast_on(count)) and is_preferred(count, other, pattern.cast_on)
       }
     }
   }

@@ -24,7 +24,12 @@ pub data Pattern {
   decorations: List<Decoration> = [],
 }
 
-pub fn Pattern.with_cast_on(self, cast_on: Count) -> Pattern { Pattern { ..self, cast_on } }
+pub fn Pattern.with_cast_on(self, cast_on: Count) -> Pattern {
+  claim result.cast_on == cast_on and result.rounds == @rounds and result.finish == @finish
+  claim result.other_seams == @other_seams and result.decorations == @decorations
+
+  Pattern { ..self, cast_on }
+}
 
 pub fn Pattern.has_seam(self, seam: Seam) -> Bool { @finish.seam == seam or @other_seams.has(seam) }
 
