@@ -1,5 +1,6 @@
 // A hat's pattern, and the stitch counts that come of knitting it.
 import ./decorations { Decoration }
+import ./holes { is_hole, last_run, longest_run, no_run_is_longer, sample, spiral, twice_is_enough }
 import ./rounds { Count, Round, max_count }
 
 pub type Seam = flat | raised
@@ -38,17 +39,67 @@ pub data Hole { round: Count, yarn_overs: Size }
 
 // The first of the widest holes, on any cast-on.
 pub fn Pattern.widest_hole(self) -> Hole? {
+  claim match result {
+    none => longest_run(sample(@rounds)) == 0
+    some(hole) => hole.round <= @rounds.size
+      and hole.yarn_overs == longest_run(sample(@rounds))
+      and hole.yarn_overs == longest_run(sample(@rounds[..hole.round]))
+      and hole.yarn_overs > longest_run(sample(@rounds[..hole.round - 1]))
+  }
+
   // The count carries on from round to round, since the knitting is one spiral.
   var widest: Hole? = none, yarn_overs = 0
   for at, round in @rounds {
+    invariant yarn_overs == last_run(sample(@rounds[..at]))
+    invariant (widest?.yarn_overs else 0) == longest_run(sample(@rounds[..at]))
+    invariant if widest is some(hole) {
+      hole.round <= at
+        and hole.yarn_overs == longest_run(sample(@rounds[..hole.round]))
+        and hole.yarn_overs > longest_run(sample(@rounds[..hole.round - 1]))
+    }
+
     // Two repeats show every way in which the parts of a round can meet.
-    for stitch in round.expand(2) {
+    spec before = sample(@rounds[..at])
+    spec earlier = widest
+    stitches = round.expand(2)
+    prove sample(@rounds[..at + 1]) == before + stitches
+    for done, stitch in stitches {
+      invariant yarn_overs == last_run(before + stitches[..done])
+      invariant (widest?.yarn_overs else 0) == longest_run(before + stitches[..done])
+      invariant widest == earlier
+        or (widest is some(hole) and hole.round == at + 1 and hole.yarn_overs > longest_run(before))
+
+      prove (before + stitches[..done + 1])[..before.size + done] == before + stitches[..done]
       yarn_overs = if stitch is :yo { yarn_overs + 1 } else { 0 }
       if yarn_overs > (widest?.yarn_overs else 0) { widest = Hole { round: at + 1, yarn_overs } }
     }
   }
 
   widest
+}
+
+// Another cast-on only changes how often each repeat is worked. However often that is, no hole is
+// wider than the one that was found.
+pub proof fn no_hole_is_missed(pattern: Pattern, times: [Int], end: Int, size: Int) {
+  require times.size == pattern.rounds.size, every count in times { count >= 1 }
+  require is_hole(spiral(pattern.rounds, times), end, size), size >= 1
+
+  claim if pattern.widest_hole() returns found { found is some(hole) and hole.yarn_overs >= size }
+
+  no_run_is_longer(spiral(pattern.rounds, times), end, size)
+  twice_is_enough(pattern.rounds, times)
+}
+
+// The hole that was found is really there, as long as each repeat is worked at least twice.
+pub proof fn no_hole_is_made_up(pattern: Pattern, times: [Int]) {
+  require times.size == pattern.rounds.size, every count in times { count >= 2 }
+
+  spec stitches = spiral(pattern.rounds, times)
+  claim if pattern.widest_hole() returns some(hole) {
+    any end in 0..=stitches.size { is_hole(stitches, end, hole.yarn_overs) }
+  }
+
+  twice_is_enough(pattern.rounds, times)
 }
 
 // Why the knitting can't go on.

@@ -91,14 +91,24 @@ pub fn Round.work(self, stitches: Count) -> Int? {
   left
 }
 
+pub spec fn repeated(stitches: [Stitch], times: Int) -> [Stitch] {
+  if times <= 0 { [] } else { repeated(stitches, times - 1) + stitches }
+}
+
 // Every stitch of the round in order, with the repeat written out `times` times.
+pub spec fn Round.stitches(self, times: Int) -> [Stitch] {
+  @opening.stitches + repeated(@repeat.stitches, times) + @closing.stitches
+}
+
 pub fn Round.expand(self, times: Count) -> List<Stitch> {
   claim @is_worked(times, used_by(result), made_by(result))
+  claim result == @stitches(times)
 
   var stitches = copy @opening.stitches
   for done in 0..times {
     invariant used_by(stitches) == @opening.uses + done * @repeat.uses
     invariant made_by(stitches) == @opening.makes + done * @repeat.makes
+    invariant stitches == @opening.stitches + repeated(@repeat.stitches, done)
 
     stitches.extend(@repeat.stitches)
   }
