@@ -1,7 +1,8 @@
 // The library's main call, which judges a pattern and a yarn by a hospital's requirements.
 import ./advice { Advice, advise, is_preferred }
+import ./holes { is_hole, spiral }
 import ./patterns { Pattern, Progress }
-import ./policies { Breach, Policy }
+import ./policies { Breach, Policy, is_safe, no_wide_hole_is_allowed }
 import ./rounds { Count }
 import ./sizes { Band, Measurements, measure }
 import ./wearing { goes_on, what_is_taken_goes_on }
@@ -141,4 +142,24 @@ pub proof fn a_qualifying_hat_goes_on(hospital: Hospital, pattern: Pattern, yarn
       }
     }
   }
+}
+
+// No hat that qualifies has a hole that the hospital wouldn't take, in any of its stitches, however
+// many `times` its repeats are worked.
+pub proof fn no_wide_hole_qualifies(
+  hospital: Hospital,
+  pattern: Pattern,
+  yarn: Yarn,
+  times: [Int],
+  end: Int,
+  size: Int,
+) {
+  require times.size == pattern.rounds.size, every count in times { count >= 1 }
+  require is_hole(spiral(pattern.rounds, times), end, size), size >= 1
+
+  claim if hospital.judge(pattern, yarn) returns report {
+    if report.verdict is :qualifies(_) { is_safe(size, yarn.fabric(), hospital.policy.holes) }
+  }
+
+  no_wide_hole_is_allowed(hospital.policy, pattern, yarn, times, end, size)
 }

@@ -1,9 +1,11 @@
 // What a hospital won't take in a hat of any size.
 import ./decorations { Decoration }
+import ./estimates { exact_stretched_width, rounding_keeps_order }
 import ./fibers { Fiber }
-import ./patterns { Pattern, Seam }
+import ./holes { is_hole, spiral }
+import ./patterns { Pattern, Seam, no_hole_is_missed }
 import ./rounds { Count }
-import ./yarns { Inches, Yarn }
+import ./yarns { Fabric, Inches, Yarn }
 
 pub type HoleRule = forbidden | up_to(Inches) | allowed
 
@@ -40,6 +42,15 @@ pub fn Policy.breaches(self, pattern: Pattern, yarn: Yarn) -> List<Breach> {
 
   claim if @holes is :forbidden and pattern.widest_hole() is not none { not result.is_empty() }
 
+  // Only the widest hole is named, at its stretched width, and just when that breaks the rule.
+  claim every round: Count, width: Inches {
+    result.has(:hole(round, width))
+      == (pattern.widest_hole() is some(hole)
+        and round == hole.round
+        and width == yarn.fabric().stretched_width(hole.yarn_overs)
+        and (@holes is :forbidden or (@holes is :up_to(limit) and width > limit)))
+  }
+
   fibers = @forbidden_fibers.filter(fiber => yarn.contents.any(share => share.fiber == fiber))
   decorations = @forbidden_decorations.filter(decoration => pattern.decorations.has(decoration))
   seams = @forbidden_seams.filter(seam => pattern.has_seam(seam))
@@ -62,4 +73,45 @@ fn HoleRule.allows(self, width: Inches) -> Bool {
     :up_to(widest) => width <= widest
     :allowed => true
   }
+}
+
+// Whether a hole of this many yarn-overs keeps the rule, give or take half of a hundredth of an
+// inch.
+pub spec fn is_safe(yarn_overs: Int, fabric: Fabric, rule: HoleRule) -> Bool {
+  match rule {
+    :forbidden => false
+    :up_to(limit) => not exact_stretched_width(fabric, yarn_overs).passes(limit.units)
+    :allowed => true
+  }
+}
+
+pub proof fn no_wide_hole_is_allowed(
+  policy: Policy,
+  pattern: Pattern,
+  yarn: Yarn,
+  times: [Int],
+  end: Int,
+  size: Int,
+) {
+  require times.size == pattern.rounds.size, every count in times { count >= 1 }
+  require is_hole(spiral(pattern.rounds, times), end, size), size >= 1
+
+  claim if policy.breaches(pattern, yarn) returns [] { is_safe(size, yarn.fabric(), policy.holes) }
+
+  no_hole_is_missed(pattern, times, end, size)
+  if policy.breaches(pattern, yarn) returns [] {
+    if pattern.widest_hole() is some(hole) and policy.holes is :up_to(limit) {
+      fabric = yarn.fabric()
+      width = fabric.stretched_width(hole.yarn_overs)
+      prove not policy.breaches(pattern, yarn).has(:hole(hole.round, width))
+      rounding_keeps_order(exact_stretched_width(fabric, hole.yarn_overs), width.units, limit.units)
+      narrower_is_safe(size, hole.yarn_overs, fabric, policy.holes)
+    }
+  }
+}
+
+proof fn narrower_is_safe(fewer: Int, more: Int, fabric: Fabric, rule: HoleRule) {
+  require fewer <= more, is_safe(more, fabric, rule)
+
+  claim is_safe(fewer, fabric, rule)
 }
