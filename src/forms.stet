@@ -29,7 +29,14 @@ pub fn Form.new(text: Str, keys: [Str], labeled: [Str] = []) -> Form {
   var entries = List<Entry>()
   for index, typed in text.trim_prefix("\u{feff}").lines() {
     line = tidy(typed)
-    if line.is_empty() or line.starts_with("#") { continue }
+    if is_skipped(line) {
+      if hides_a_line(typed) {
+        message = "the comment runs into the next line, so retype the line break after it"
+        fail Mistake { line: index + 1, message }
+      }
+
+      continue
+    }
 
     entry = read_entry(index + 1, line, keys, labeled)
     if entry.label.is_empty() and entries.any(other => other.key == entry.key) {
@@ -40,6 +47,18 @@ pub fn Form.new(text: Str, keys: [Str], labeled: [Str] = []) -> Form {
   }
 
   Form { entries }
+}
+
+fn is_skipped(line: Str) -> Bool { line.is_empty() or line.starts_with("#") }
+
+// Editors show each of these as the end of a line, though `lines` doesn't split at them.
+fn hides_a_line(comment: Str) -> Bool {
+  var shown: Text = comment
+  for line_break in ["\r", "\u{b}", "\u{c}", "\u{85}", "\u{2028}", "\u{2029}"] {
+    shown = shown.replace(line_break, "\n")
+  }
+
+  shown.lines().any(line => not is_skipped(tidy(line)))
 }
 
 // Text that's pasted from a document often has odd spaces and dashes.

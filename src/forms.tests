@@ -23,6 +23,18 @@ test "a line is never skipped or guessed at" {
   expect complaint("size: 3") == "line 1: 'size' isn't one of 'cast on', 'finish', 'size ...'"
 }
 
+const line_breaks: List<Text> = ["\r", "\u{b}", "\u{c}", "\u{85}", "\u{2028}", "\u{2029}"]
+
+test "a comment can't swallow what an editor shows as the next line" {
+  expect complaint("cast on: 64\n# The top{each(line_breaks)}finish: graft")
+    == "line 2: the comment runs into the next line, so retype the line break after it"
+}
+
+test "an odd line break that hides nothing is let be" {
+  line_break = each(line_breaks)
+  expect cast_on("# A hat{line_break} # for May{line_break}\ncast on:{line_break}64") == 64
+}
+
 test "a count is a whole number within the limit" {
   expect cast_on("cast on: 10000") == 10_000
   bad = each("0", "-4", "6.5", "10001", "99999999999999999999999", "many")
