@@ -23,14 +23,59 @@ pub fn Entry.read<T: Owned>(self, reader: fn(Str) -> T fails Mistake) -> T {
 }
 
 pub type Form { entries: List<Entry> }
+  claim has_one_value_each(@entries)
+
+pub spec fn Form.has(self, key: Str, value: Str) -> Bool { has_entry(@entries, key, value) }
+
+spec fn has_entry(entries: [Entry], key: Str, value: Str) -> Bool {
+  any entry in entries {
+    entry.label.is_empty() and entry.key == key and entry.value == value
+  }
+}
+
+// There's never a second line that a reader could miss.
+spec fn has_one_value_each(entries: [Entry]) -> Bool {
+  every one in entries {
+    every other in entries {
+      if one.label.is_empty() and other.label.is_empty() and one.key == other.key {
+        one.value == other.value
+      }
+    }
+  }
+}
+
+// Whether one of the lines is `key: value`, apart from its capitals and the spaces around each.
+pub spec fn says(lines: [Text], key: Str, value: Str) -> Bool {
+  any line in lines {
+    not line.starts_with("#")
+      and line.cut(':') is (head, some(tail))
+      and head.trim().lower_ascii() == key
+      and tail.trim().lower_ascii() == value
+  }
+}
 
 // Each of `keys` may appear once. Those in `labeled` take a label, and may appear many times.
 pub fn Form.new(text: Str, keys: [Str], labeled: [Str] = []) -> Form {
+  // No line with one of `keys` is lost, and none is made up.
+  claim if succeeds {
+    every key in keys {
+      every value: Str { result.has(key, value) == says(tidy_lines(text), key, value) }
+    }
+  }
+
   var entries = List<Entry>()
-  for index, typed in text.trim_prefix("\u{feff}").lines() {
-    line = tidy(typed)
+  typed = typed_lines(text)
+  lines = tidy_lines(text)
+  for index, line in lines {
+    invariant has_one_value_each(entries)
+    invariant every key in keys {
+      every value: Str {
+        has_entry(entries, key, value) == says(lines[..index], key, value)
+      }
+    }
+
     if is_skipped(line) {
-      if hides_a_line(typed) {
+      if hides_a_line(typed[index]) {
         message = "the comment runs into the next line, so retype the line break after it"
         fail Mistake { line: index + 1, message }
       }
@@ -49,6 +94,11 @@ pub fn Form.new(text: Str, keys: [Str], labeled: [Str] = []) -> Form {
   Form { entries }
 }
 
+fn typed_lines(text: Str) -> List<Str> { text.trim_prefix("\u{feff}").lines() }
+
+// The lines, each with plain dashes and with single spaces between its words.
+pub fn tidy_lines(text: Str) -> List<Text> { typed_lines(text).map(tidy) }
+
 fn is_skipped(line: Str) -> Bool { line.is_empty() or line.starts_with("#") }
 
 // Editors show each of these as the end of a line, though `lines` doesn't split at them.
@@ -65,6 +115,17 @@ fn hides_a_line(comment: Str) -> Bool {
 fn tidy(line: Str) -> Text { unicode.words(line).join(" ").replace("–", "-") }
 
 fn read_entry(line: Int, text: Str, keys: [Str], labeled: [Str]) -> Entry {
+  claim if succeeds {
+    text.cut(':') is (head, some(tail))
+      and result.value == tail.trim().lower_ascii()
+      and result.label.is_empty() == keys.has(head.trim().lower_ascii())
+      and if result.label.is_empty() {
+        result.key == head.trim().lower_ascii()
+      } else {
+        labeled.has(result.key)
+      }
+  }
+
   (head, some(tail)) = text.cut(':') else fail Mistake { line, message: "expected 'name: value'" }
   name = head.trim()
   key = name.lower_ascii()
@@ -84,7 +145,7 @@ fn read_entry(line: Int, text: Str, keys: [Str], labeled: [Str]) -> Entry {
 }
 
 pub fn Form.optional<T: Owned>(self, key: Str, reader: fn(Str) -> T fails Mistake) -> T? {
-  entry = try @entries.first_where(entry => entry.key == key)
+  entry = try @entries.first_where(entry => entry.label.is_empty() and entry.key == key)
   entry.read(reader)
 }
 
