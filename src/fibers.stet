@@ -1,5 +1,5 @@
 // The fibers that a yarn's label can list.
-import ./forms { name_key, read_choice }
+import ./forms { key_of, name_key, read_choice }
 
 pub type Origin = animal | plant | synthetic
 
@@ -56,5 +56,11 @@ table fiber_also_called(key: Str) -> Fiber? {
 
 // An unknown name is a mistake, since it may be another word for a forbidden fiber.
 pub fn read_fiber(name: Str) -> Fiber {
-  fiber_also_called(name_key(name)) else read_choice(name, Fiber.all, fiber => "{fiber.name}")
+  fiber_also_called(name_key(name)) else read_main_name(name)
+}
+
+pub fn read_main_name(name: Str) -> Fiber {
+  claim if succeeds { key_of(name) == key_of(result.name) }
+
+  read_choice(name, Fiber.all, fiber => "{fiber.name}")
 }

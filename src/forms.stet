@@ -23,9 +23,10 @@ pub fn Entry.read<T: Owned>(self, reader: fn(Str) -> T fails Mistake) -> T {
 }
 
 pub type Form { entries: List<Entry> }
-  claim has_one_value_each(@entries)
 
-pub spec fn Form.has(self, key: Str, value: Str) -> Bool { has_entry(@entries, key, value) }
+pub spec fn Form.value(self, key: Str) -> Text? {
+  @entries.first_where(entry => entry.label.is_empty() and entry.key == key)?.value
+}
 
 spec fn has_entry(entries: [Entry], key: Str, value: Str) -> Bool {
   any entry in entries {
@@ -59,7 +60,9 @@ pub fn Form.new(text: Str, keys: [Str], labeled: [Str] = []) -> Form {
   // No line with one of `keys` is lost, and none is made up.
   claim if succeeds {
     every key in keys {
-      every value: Str { result.has(key, value) == says(tidy_lines(text), key, value) }
+      every value: Str {
+        (result.value(key) is some(found) and found == value) == says(tidy_lines(text), key, value)
+      }
     }
   }
 
@@ -169,6 +172,16 @@ pub fn range_ends(text: Str) -> (Str, Str) {
 
 // Reads a list with commas between its items, or the word "none".
 pub fn read_list<T: Owned>(text: Str, read_item: fn(Str) -> T fails Mistake) -> List<T> {
+  claim if succeeds {
+    if text == "none" {
+      result.is_empty()
+    } else {
+      result.size == text.parts(',').size and every at, item in text.split(',') {
+        read_item(item.trim()) returns read and identical(read, result[at])
+      }
+    }
+  }
+
   if text == "none" { [] } else { text.split(',').map(item => read_item(item.trim())) }
 }
 
@@ -186,5 +199,11 @@ pub fn spaced(name: Str) -> Text { name.replace("_", " ") }
 
 // The form of a name that's looked up, so that "Pom-Pom" and "pom pom" are both "pompom".
 pub fn name_key(name: Str) -> Text {
+  claim result == key_of(name)
+
+  name.lower_ascii().replace(" ", "").replace("-", "").replace("_", "")
+}
+
+pub spec fn key_of(name: Str) -> [u8] {
   name.lower_ascii().replace(" ", "").replace("-", "").replace("_", "")
 }

@@ -1,7 +1,8 @@
 // Reads a hospital's requirements from their text. README.md describes the format.
+import ./bans
 import ./decorations { Decoration, read_decoration }
-import ./fibers { Fiber, Origin, read_fiber }
-import ./forms { Form, Mistake, mistake, name_key, range_ends, read_choice, read_list }
+import ./fibers { Fiber, Origin, read_fiber, read_main_name }
+import ./forms { Form, Mistake, mistake, name_key, range_ends, read_list }
 import ./hospitals { Hospital }
 import ./patterns { Seam }
 import ./policies { HoleRule, Policy }
@@ -10,7 +11,17 @@ import ./yarns { Inches }
 
 // Each rule has to be stated, so that a forgotten line never lets a hat through.
 pub fn read_hospital(text: Str) -> Hospital fails Mistake {
-  form = Form(
+  claim if succeeds {
+    hospital_form(text) returns form and bans.is_stated(form, result.policy)
+  }
+
+  form = hospital_form(text)
+  bands = read_bands(form)
+  Hospital { bands, policy: read_policy(form) }
+}
+
+pub fn hospital_form(text: Str) -> Form fails Mistake {
+  Form(
     text,
     [
       "allowed fibers",
@@ -22,15 +33,17 @@ pub fn read_hospital(text: Str) -> Hospital fails Mistake {
     ],
     labeled: ["size"],
   )
-  bands = read_bands(form)
-  policy = Policy {
-    forbidden_fibers: read_bans(form, "fibers", Fiber.all, allowed_fibers, forbidden_fibers),
-    forbidden_decorations: read_bans(form, "decorations", Decoration.all, decorations, decorations),
+}
+
+fn read_policy(form: Form) -> Policy {
+  claim if succeeds { bans.is_stated(form, result) }
+
+  Policy {
+    forbidden_fibers: read_fiber_bans(form),
+    forbidden_decorations: read_decoration_bans(form),
     forbidden_seams: form.required("seams", read_forbidden_seams),
     holes: form.required("holes", read_hole_rule),
   }
-
-  Hospital { bands, policy }
 }
 
 fn read_bands(form: Form) -> List<Band> {
@@ -80,6 +93,64 @@ fn read_inches(text: Str) -> Inches {
   fail mistake("expected a length above 0 with at most two decimals, but found '{text}'")
 }
 
+fn read_fiber_bans(form: Form) -> List<Fiber> {
+  claim if succeeds {
+    every fiber: Fiber { result.has(fiber) == bans.bans_fiber(form, fiber) }
+  }
+
+  banned = read_bans(form, "fibers", Fiber.all, allowed_fibers, forbidden_fibers)
+  spec noun = "fibers"
+  prove "forbidden {noun}" == "forbidden fibers" and "allowed {noun}" == "allowed fibers"
+  prove form.value("forbidden {noun}") == form.value("forbidden fibers")
+  prove form.value("allowed {noun}") == form.value("allowed fibers")
+  prove every fiber: Fiber { Fiber.all.has(fiber) }
+  prove every fiber: Fiber {
+    if form.value("forbidden fibers") is some(list) {
+      bans.lists(list, name => forbidden_fibers(name) returns named and named.has(fiber))
+        == bans.lists(list, name => bans.forbids(name, fiber))
+    }
+  }
+
+  prove every fiber: Fiber {
+    if form.value("allowed fibers") is some(list) {
+      bans.lists(list, name => allowed_fibers(name) returns named and named.has(fiber))
+        == bans.lists(list, name => bans.allows(name, fiber))
+    }
+  }
+
+  banned
+}
+
+fn read_decoration_bans(form: Form) -> List<Decoration> {
+  claim if succeeds {
+    every decoration: Decoration {
+      result.has(decoration) == bans.bans_decoration(form, decoration)
+    }
+  }
+
+  banned = read_bans(form, "decorations", Decoration.all, decorations, decorations)
+  spec noun = "decorations"
+  prove "forbidden {noun}" == "forbidden decorations" and "allowed {noun}" == "allowed decorations"
+  prove form.value("forbidden {noun}") == form.value("forbidden decorations")
+  prove form.value("allowed {noun}") == form.value("allowed decorations")
+  prove every decoration: Decoration { Decoration.all.has(decoration) }
+  prove every decoration: Decoration {
+    if form.value("forbidden decorations") is some(list) {
+      bans.lists(list, name => decorations(name) returns named and named.has(decoration))
+        == bans.lists(list, name => bans.names(name, decoration))
+    }
+  }
+
+  prove every decoration: Decoration {
+    if form.value("allowed decorations") is some(list) {
+      bans.lists(list, name => decorations(name) returns named and named.has(decoration))
+        == bans.lists(list, name => bans.names(name, decoration))
+    }
+  }
+
+  banned
+}
+
 // Something is banned if it's on the forbidden list, or missing from the allowed one.
 fn read_bans<T: Copy + Equal + Owned>(
   form: Form,
@@ -88,6 +159,28 @@ fn read_bans<T: Copy + Equal + Owned>(
   read_allowed: fn(Str) -> List<T> fails Mistake,
   read_forbidden: fn(Str) -> List<T> fails Mistake,
 ) -> List<T> {
+  spec allowed_list = form.value("allowed {noun}")
+  spec forbidden_list = form.value("forbidden {noun}")
+
+  claim if succeeds {
+    every each in all {
+      result.has(each)
+        == ((forbidden_list is some(list)
+            and bans.lists(list, name => read_forbidden(name) returns named and named.has(each)))
+          or (allowed_list is some(list)
+            and not bans.lists(list, name => read_allowed(name) returns named and named.has(each))))
+    }
+  }
+
+  // No name is passed over.
+  claim if succeeds and allowed_list is some(list) {
+    bans.knows(list, name => read_allowed(name) returns _)
+  }
+
+  claim if succeeds and forbidden_list is some(list) {
+    bans.knows(list, name => read_forbidden(name) returns _)
+  }
+
   allowed = form.optional("allowed {noun}", value => read_names(value, all, read_allowed))
   forbidden = form.optional("forbidden {noun}", value => read_names(value, all, read_forbidden))
   if allowed is none and forbidden is none {
@@ -105,17 +198,54 @@ fn read_names<T: Copy + Owned>(
   all: [T],
   read_name: fn(Str) -> List<T> fails Mistake,
 ) -> List<T> {
+  claim if succeeds {
+    every each in all {
+      result.has(each)
+        == bans.lists(text, name => read_name(name) returns named and named.has(each))
+    }
+  }
+
+  claim if succeeds { bans.knows(text, name => read_name(name) returns _) }
+
   if text is "any" | "all" { return copy all }
-  read_list(text, read_name).flat_map(named => named)
+  lists = read_list(text, read_name)
+  prove every each in all {
+    lists.flat_map(named => named).has(each) == any named in lists { named.has(each) }
+  }
+
+  prove every each in all {
+    (any named in lists { named.has(each) })
+      == (text != "none" and any item in text.split(',') {
+        read_name(item.trim()) returns named and named.has(each)
+      })
+  }
+
+  lists.flat_map(named => named)
 }
 
-fn decorations(name: Str) -> List<Decoration> { [read_decoration(name)] }
+fn decorations(name: Str) -> List<Decoration> {
+  claim if succeeds {
+    every decoration: Decoration { result.has(decoration) == bans.names(name, decoration) }
+  }
 
-fn forbidden_fibers(name: Str) -> List<Fiber> { fibers_from(name) else read_fiber(name).kinds() }
+  [read_decoration(name)]
+}
+
+fn forbidden_fibers(name: Str) -> List<Fiber> {
+  claim if succeeds {
+    every fiber: Fiber { result.has(fiber) == bans.forbids(name, fiber) }
+  }
+
+  fibers_from(name) else read_fiber(name).kinds()
+}
 
 // This takes none of a fiber's other names, since allowing merino mustn't allow all wool.
 fn allowed_fibers(name: Str) -> List<Fiber> {
-  fibers_from(name) else read_choice(name, Fiber.all, fiber => "{fiber.name}").kinds()
+  claim if succeeds {
+    every fiber: Fiber { result.has(fiber) == bans.allows(name, fiber) }
+  }
+
+  fibers_from(name) else read_main_name(name).kinds()
 }
 
 // The fibers that "animal", "plant" or "synthetic" stands for.
