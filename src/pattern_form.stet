@@ -1,11 +1,27 @@
 // Reads a pattern from its text. README.md describes the format.
-import ./decorations { read_decoration }
-import ./forms { Form, Mistake, mistake, range_ends, read_choice, read_count, read_list }
+import ./bans
+import ./decorations { Decoration, read_decoration }
+import ./forms {
+  Form, Mistake, mistake, range_ends, read_choice, read_count, read_list, says, tidy_lines,
+}
 import ./notation
 import ./patterns { Finish, Pattern, Seam }
 import ./rounds { Count, Round }
 
+pub spec fn is_listed(decoration: Decoration, list: Str) -> Bool {
+  list != "none" and any item in list.split(',') { bans.names(item.trim(), decoration) }
+}
+
 pub fn read_pattern(text: Str) -> Pattern fails Mistake {
+  // No decoration in the pattern is lost.
+  claim if succeeds {
+    every list: Str, decoration: Decoration {
+      if says(tidy_lines(text), "decorations", list) and is_listed(decoration, list) {
+        result.decorations.has(decoration)
+      }
+    }
+  }
+
   form = Form(text, ["cast on", "finish", "seams", "decorations"], labeled: ["round", "rounds"])
   cast_on = form.required("cast on", read_count)
 
@@ -21,7 +37,7 @@ pub fn read_pattern(text: Str) -> Pattern fails Mistake {
     finish: form.required("finish", read_finish),
     other_seams: form.optional("seams", value => read_list(value, read_seam)) else [],
     // This is required, so that a pompom isn't passed just because nobody thought to mention it.
-    decorations: form.required("decorations", value => read_list(value, read_decoration)),
+    decorations: form.required("decorations", read_decorations),
   }
 }
 
@@ -54,6 +70,14 @@ fn read_span(text: Str) -> (Count, Count) {
   last = read_count(high)
   if first > last { fail mistake("'{text}' runs backward") }
   (first, last)
+}
+
+fn read_decorations(text: Str) -> List<Decoration> {
+  claim if succeeds {
+    every decoration: Decoration { result.has(decoration) == is_listed(decoration, text) }
+  }
+
+  read_list(text, read_decoration)
 }
 
 fn read_seam(text: Str) -> Seam { read_choice(text, Seam.all, seam => "{seam.name}") }

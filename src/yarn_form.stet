@@ -1,10 +1,27 @@
 // Reads a yarn and a gauge from their text. README.md describes the format.
-import ./fibers { read_fiber }
-import ./forms { Form, Mistake, mistake }
+import ./fibers { Fiber, read_fiber }
+import ./forms { Form, Mistake, mistake, says, tidy_lines }
 import ./rounds { max_count }
 import ./yarns { Contents, Gauge, PerInch, Percent, Portion, Share, Shrinkage, Stretch, Yarn }
 
+pub spec fn is_on_label(fiber: Fiber, label: Str) -> Bool {
+  any part in label.split(',') { is_share_of(fiber, part.trim()) }
+}
+
+spec fn is_share_of(fiber: Fiber, share: Str) -> Bool {
+  share.cut('%') is (_, some(name)) and read_fiber(name.trim()) returns named and named == fiber
+}
+
 pub fn read_yarn(text: Str) -> Yarn fails Mistake {
+  // No fiber on the label is lost.
+  claim if succeeds {
+    every label: Str, fiber: Fiber {
+      if says(tidy_lines(text), "contents", label) and is_on_label(fiber, label) {
+        result.contents.any(share => share.fiber == fiber)
+      }
+    }
+  }
+
   form = Form(text, ["contents", "stitches per inch", "rounds per inch", "shrinkage", "stretch"])
   Yarn {
     contents: form.required("contents", read_contents),
@@ -16,6 +33,12 @@ pub fn read_yarn(text: Str) -> Yarn fails Mistake {
 }
 
 fn read_contents(text: Str) -> Contents {
+  claim if succeeds {
+    every fiber: Fiber {
+      result.any(share => share.fiber == fiber) == is_on_label(fiber, text)
+    }
+  }
+
   shares = text.split(',').map(part => read_share(part.trim()))
   total = shares.sum(share => Percent(share.portion))
   Contents.of(shares)
@@ -23,6 +46,10 @@ fn read_contents(text: Str) -> Contents {
 }
 
 fn read_share(text: Str) -> Share {
+  claim if succeeds {
+    every fiber: Fiber { (result.fiber == fiber) == is_share_of(fiber, text) }
+  }
+
   (number, some(name)) =
     text.cut('%') else fail mistake("expected a fiber such as '80% cotton', but found '{text}'")
   portion = Portion.of(read_percent(number + "%"))
