@@ -1,0 +1,261 @@
+// A slow knitter, who works one stitch at a time and tries every count. She goes by README.md and
+// NOTES.md. She writes her answer in the library's types, but calls none of its functions.
+import ./advice { Advice, Remedy }
+import ./hospitals { Report, Verdict }
+import ./patterns { Progress }
+import ./sizes { Band, Measurements, Span }
+import ./vocabulary { Material }
+import ./yarns { Inches }
+
+pub table Move    | text: Str                   | takes: Int | gives: Int {
+  knit            | "k1"                        | 1          | 1
+  purl_two        | "p2"                        | 2          | 2
+  decrease        | "k2tog"                     | 2          | 1
+  double_decrease | "sk2p"                      | 3          | 1
+  increase        | "kfb"                       | 1          | 2
+  eyelet          | "yo"                        | 0          | 1
+  counted         | "(ssk, [m1, sl1] x2) twice" | 8          | 10
+}
+
+pub type Few = List<Move> where it.size <= 2
+pub type Anchor = Move where it is not :eyelet  // A repeat that takes no stitches is refused.
+pub data Row { opening: Few, anchor: Anchor, more: Few, closing: Few }
+pub type Rows = List<Row> where it.size <= 3
+pub type CastOn = Int where 1 <= it <= 120
+pub type Brim = Int where 0 <= it <= 12
+pub type Body = Int where 1 <= it <= 39
+
+// The brim and the body are plain rounds.
+pub data Sketch {
+  brim: Brim = 0,
+  lower: Rows = [],
+  body: Body,
+  crown: Rows,
+  is_grafted: Bool = false,
+}
+
+fn Row.repeat(self) -> List<Move> { @more + [@anchor] }
+fn written(moves: [Move]) -> Text { moves.map(move => move.text).join(", ") }
+
+fn Row.text(self) -> Text {
+  "{written(@opening)} *{written(@repeat())}* {written(@closing)}"
+}
+
+pub fn Sketch.text(self, cast_on: Int) -> Text {
+  var text = "cast on: {cast_on}\n"
+  if @brim > 0 { text.add("rounds 1-{@brim}: purl\n") }
+  for at, row in @lower { text.add("round {@brim + at + 1}: {row.text()}\n") }
+  below = @brim + @lower.size
+  text.add("rounds {below + 1}-{below + @body}: knit\n")
+  for at, row in @crown { text.add("round {below + @body + at + 1}: {row.text()}\n") }
+  text + "finish: {if @is_grafted { "graft" } else { "gather" }}\ndecorations: none"
+}
+
+// A plain round is none.
+fn Sketch.rounds(self) -> List<Row?> {
+  var rounds = List<Row?>()
+  rounds.grow_by(@brim, none)
+  for row in @lower { rounds.push(row) }
+  rounds.grow_by(@body, none)
+  for row in @crown { rounds.push(row) }
+  rounds
+}
+
+// Returns the stitches that she has made, or none if she gets stuck.
+fn Row.knit(self, stitches: Int) -> Int? {
+  var left = stitches, right = 0
+  repeat = @repeat()
+  work(@opening, edit left, edit right)
+  loop {
+    work(repeat, edit left, edit right)
+    if left <= @closing.sum(move => move.takes) { break }
+  }
+
+  work(@closing, edit left, edit right)
+  if left == 0 { right } else { none }
+}
+
+fn work(moves: [Move], edit left: Int, edit right: Int) {
+  for move in moves {
+    left -= move.takes
+    right += move.gives
+  }
+}
+
+fn Sketch.knit(self, cast_on: Int) -> Progress {
+  var progress = Progress { counts: [cast_on], snag: none }, stitches = cast_on
+  for round in @rounds() {
+    if round is some(row) {
+      stitches = row.knit(stitches) else return Progress { ..progress, snag: :uneven }
+    }
+
+    if stitches > 10_000 { return Progress { ..progress, snag: :too_many } }
+    progress.counts.push(stitches)
+  }
+
+  if @is_grafted and stitches % 2 == 1 { progress.snag = :odd_finish }
+  progress
+}
+
+// These are in hundredths.
+pub type Gauge = Int where 150 <= it <= 1400
+pub type Portion = Int where 1 <= it <= 9999
+pub type Shrinkage = Int where -2000 <= it <= 5000
+pub type Stretch = Int where 0 <= it <= 10_000
+
+// What the main material doesn't make up is `mixed_with` another.
+pub data Ball {
+  material: Material,
+  mixed_with: (Material, Portion)? = none,
+  gauge: Gauge,
+  round_gauge: Gauge? = none,
+  shrinkage: Shrinkage? = none,
+  stretch: Stretch? = none,
+}
+
+fn decimal(hundredths: Int) -> Text {
+  sign = if hundredths < 0 { "-" } else { "" }
+  "{sign}{hundredths.abs() / 100}.{(hundredths.abs() % 100).zero_pad(2)}"
+}
+
+fn Ball.shares(self) -> List<(Material, Int)> {
+  (other, portion) = @mixed_with else return [(@material, 10_000)]
+  [(@material, 10_000 - portion), (other, portion)]
+}
+
+pub fn Ball.text(self) -> Text {
+  shares = @shares().map(((material, portion)) => "{decimal(portion)}% {material.main_name()}")
+  var text = "contents: {shares.join(", ")}\nstitches per inch: {decimal(@gauge)}"
+  if @round_gauge is some(gauge) { text.add("\nrounds per inch: {decimal(gauge)}") }
+  if @shrinkage is some(percent) { text.add("\nshrinkage: {decimal(percent)}%") }
+  if @stretch is some(percent) { text.add("\nstretch: {decimal(percent)}%") }
+  text
+}
+
+fn rounded(over: Int, under: Int) -> Int { (2 * over + under) / (2 * under) }
+
+fn Ball.average(self, percent_of: fn(Material) -> Int) -> Int {
+  rounded(@shares().sum(((material, portion)) => portion * percent_of(material)), 100)
+}
+
+// How much of 10,000 is left by the wash.
+fn Ball.kept(self) -> Int {
+  10_000 - (@shrinkage else @average(material => material.shrinks))
+}
+
+fn Ball.width(self, stitches: Int) -> Inches { Inches.units(rounded(stitches * @kept(), @gauge)) }
+
+fn Ball.stretched(self, stitches: Int) -> Inches {
+  pulled = 10_000 + (@stretch else @average(material => material.stretches))
+  Inches.units(rounded(stitches * @kept() * pulled, @gauge * 10_000))
+}
+
+fn Ball.height(self, rounds: Int) -> Inches {
+  rounds_in_three_inches = if @round_gauge is some(gauge) { 3 * gauge } else { 4 * @gauge }
+  Inches.units(rounded(3 * rounds * @kept(), rounds_in_three_inches))
+}
+
+fn Sketch.measure(self, cast_on: Int, ball: Ball) -> Measurements? {
+  progress = @knit(cast_on)
+  if progress.snag is not none { return none }
+
+  rounds = progress.counts.size - 1
+  var fewest = cast_on
+  for round, count in progress.counts {
+    if count > 2 * cast_on { return none }
+    if 3 * round <= rounds { fewest = min(fewest, count) }
+  }
+
+  Measurements {
+    brim: ball.width(cast_on),
+    narrowest: ball.width(fewest),
+    stretched: ball.stretched(fewest),
+    tall: ball.height(rounds),
+  }
+}
+
+pub type Fewer = Int where -3 <= it <= 24
+pub type More = Int where 0 <= it <= 24
+pub type Nudge = Int where -1 <= it <= 1
+
+// A size that's near a given hat's, since one that's drawn at random would seldom fit. Its limits
+// are whole stitches and rounds, and then each is nudged by a hundredth of an inch.
+pub data NearSize {
+  fewer_stitches: Fewer,
+  more_stitches: More,
+  fewer_rounds: Fewer,
+  more_rounds: More,
+  head: Fewer?,
+  nudge: Nudge,
+}
+
+pub fn NearSize.band(self, name: Str, sketch: Sketch, cast_on: Int, ball: Ball) -> Band {
+  stitches = max(cast_on - @fewer_stitches, 1)
+  rounds = max(sketch.rounds().size - @fewer_rounds, 1)
+  nudge = Inches.units(@nudge)
+  Band {
+    name,
+    around: Span {
+      low: ball.width(stitches) + nudge,
+      high: ball.width(stitches + @more_stitches) + nudge,
+    },
+    tall: Span {
+      low: ball.height(rounds) + nudge,
+      high: ball.height(rounds + @more_rounds) + nudge,
+    },
+    stretches_to: @head.map(fewer => ball.stretched(max(cast_on - fewer, 1)) + nudge),
+  }
+}
+
+// A hospital.
+pub data Ward { bands: List<Band> }
+
+pub fn Ward.text(self) -> Text {
+  var text = ""
+  for band in @bands {
+    text.add("size {band.name}: {band.around.low}-{band.around.high} in around")
+    text.add(", {band.tall.low}-{band.tall.high} in tall")
+    if band.stretches_to is some(head) { text.add(", stretches to {head} in") }
+    text.add("\n")
+  }
+
+  text + "allowed fibers: all\nforbidden decorations: pompom\nseams: none\nholes: any"
+}
+
+fn is_within(length: Inches, span: Span) -> Bool { span.low <= length <= span.high }
+
+fn fits(measured: Measurements?, band: Band) -> Bool {
+  hat = measured else return false
+  is_within(hat.brim, band.around)
+    and is_within(hat.narrowest, band.around)
+    and is_within(hat.tall, band.tall)
+    and hat.stretched >= (band.stretches_to else 0)
+}
+
+// No size in these tests takes more than 200 stitches or rounds.
+fn nearest(start: Int, will_do: fn(Int) -> Bool) -> Int? {
+  counts = List.filled_by(200, at => at + 1).filter(count => will_do(count))
+  counts.min_by(count => ((count - start).abs(), -count))
+}
+
+fn Sketch.remedy(self, cast_on: Int, ball: Ball, band: Band) -> Remedy? {
+  if nearest(cast_on, count => fits(@measure(count, ball), band)) is some(count) {
+    return :cast_on(count)
+  }
+
+  rounds = @rounds().size
+  if is_within(ball.height(rounds), band.tall) { return none }
+  :rounds(try nearest(rounds, count => is_within(ball.height(count), band.tall)))
+}
+
+pub fn Sketch.report(self, cast_on: Int, ball: Ball, ward: Ward) -> Report {
+  measurements = @measure(cast_on, ball)
+  fitting = ward.bands.filter(band => fits(measurements, band))
+  verdict: Verdict = if fitting.is_empty() {
+    :misfit(ward.bands.map(band => Advice { band, remedy: @remedy(cast_on, ball, band) }))
+  } else {
+    :qualifies(fitting)
+  }
+
+  Report { progress: @knit(cast_on), measurements, verdict }
+}
