@@ -1,20 +1,33 @@
 // A slow knitter, who works one stitch at a time and tries every count. She goes by README.md and
 // NOTES.md. She writes her answer in the library's types, but calls none of its functions.
 import ./advice { Advice, Remedy }
+import ./decorations { Decoration }
+import ./fibers { Fiber }
 import ./hospitals { Report, Verdict }
-import ./patterns { Progress }
+import ./patterns { Progress, Seam }
+import ./policies { Breach }
 import ./sizes { Band, Measurements, Span }
 import ./vocabulary { Material }
 import ./yarns { Inches }
 
-pub table Move    | text: Str                   | takes: Int | gives: Int {
-  knit            | "k1"                        | 1          | 1
-  purl_two        | "p2"                        | 2          | 2
-  decrease        | "k2tog"                     | 2          | 1
-  double_decrease | "sk2p"                      | 3          | 1
-  increase        | "kfb"                       | 1          | 2
-  eyelet          | "yo"                        | 0          | 1
-  counted         | "(ssk, [m1, sl1] x2) twice" | 8          | 10
+// In `leaves`, an o is a yarn-over and an x is any other stitch.
+pub table Move    | text: Str                   | takes: Int | leaves: Str {
+  knit            | "k1"                        | 1          | "x"
+  purl_two        | "p2"                        | 2          | "xx"
+  decrease        | "k2tog"                     | 2          | "x"
+  double_decrease | "sk2p"                      | 3          | "x"
+  increase        | "kfb"                       | 1          | "xx"
+  eyelet          | "yo"                        | 0          | "o"
+  lace_before     | "yo, ssk"                   | 2          | "ox"
+  lace_after      | "k3tog, yo 2"               | 3          | "xoo"
+  counted         | "(ssk, [m1, sl1] x2) twice" | 8          | "xxxxxxxxxx"
+}
+
+pub table Top | text: Str               | needs_pairs: Bool | seam: Seam? {
+  gathered    | "gather"                | false             | none
+  grafted     | "graft"                 | true              | none
+  sewn        | "whip stitch"           | false             | :flat
+  bound_off   | "three-needle bind-off" | true              | :raised
 }
 
 pub type Few = List<Move> where it.size <= 2
@@ -31,7 +44,9 @@ pub data Sketch {
   lower: Rows = [],
   body: Body,
   crown: Rows,
-  is_grafted: Bool = false,
+  top: Top = :gathered,
+  side_seam: Seam? = none,
+  trims: Trims = [],
 }
 
 fn Row.repeat(self) -> List<Move> { @more + [@anchor] }
@@ -48,7 +63,8 @@ pub fn Sketch.text(self, cast_on: Int) -> Text {
   below = @brim + @lower.size
   text.add("rounds {below + 1}-{below + @body}: knit\n")
   for at, row in @crown { text.add("round {below + @body + at + 1}: {row.text()}\n") }
-  text + "finish: {if @is_grafted { "graft" } else { "gather" }}\ndecorations: none"
+  if @side_seam is some(seam) { text.add("seams: {seam.name}\n") }
+  text + "finish: {@top.text}\ndecorations: {listed(@trims.map(trim => "{trim.name}"))}"
 }
 
 // A plain round is none.
@@ -78,7 +94,7 @@ fn Row.knit(self, stitches: Int) -> Int? {
 fn work(moves: [Move], edit left: Int, edit right: Int) {
   for move in moves {
     left -= move.takes
-    right += move.gives
+    right += move.leaves.size
   }
 }
 
@@ -93,7 +109,7 @@ fn Sketch.knit(self, cast_on: Int) -> Progress {
     progress.counts.push(stitches)
   }
 
-  if @is_grafted and stitches % 2 == 1 { progress.snag = :odd_finish }
+  if @top.needs_pairs and stitches % 2 == 1 { progress.snag = :odd_finish }
   progress
 }
 
@@ -111,6 +127,7 @@ pub data Ball {
   round_gauge: Gauge? = none,
   shrinkage: Shrinkage? = none,
   stretch: Stretch? = none,
+  spelling: u8 = 0,
 }
 
 fn decimal(hundredths: Int) -> Text {
@@ -124,7 +141,8 @@ fn Ball.shares(self) -> List<(Material, Int)> {
 }
 
 pub fn Ball.text(self) -> Text {
-  shares = @shares().map(((material, portion)) => "{decimal(portion)}% {material.main_name()}")
+  shares =
+    @shares().map(((material, portion)) => "{decimal(portion)}% {material.spelled(@spelling)}")
   var text = "contents: {shares.join(", ")}\nstitches per inch: {decimal(@gauge)}"
   if @round_gauge is some(gauge) { text.add("\nrounds per inch: {decimal(gauge)}") }
   if @shrinkage is some(percent) { text.add("\nshrinkage: {decimal(percent)}%") }
@@ -207,8 +225,132 @@ pub fn NearSize.band(self, name: Str, sketch: Sketch, cast_on: Int, ball: Ball) 
   }
 }
 
+pub type Group = animal | plant | synthetic
+
+// `spelling` picks one of the material's names.
+pub type Word = group(Group) | material(Material, spelling: u8)
+
+pub type Words = List<Word> where it.size <= 3
+pub type Trims = List<Decoration> where it.size <= 3
+pub type Seams = no_seams | flat_seams | any_seams
+pub type HoleWidth = Int where 1 <= it <= 900
+pub type Holes = no_holes | up_to(HoleWidth) | any_holes
+
+// An allowed list that's none is left out of the text.
+pub data Rules {
+  allowed_fibers: Words? = none,
+  forbidden_fibers: Words = [],
+  allowed_trims: Trims? = none,
+  forbidden_trims: Trims = [],
+  seams: Seams = :any_seams,
+  holes: Holes = :any_holes,
+}
+
+fn listed(names: [Text]) -> Text {
+  if names.is_empty() { "none" } else { names.join(", ") }
+}
+
+fn Word.text(self, is_allowed: Bool) -> Text {
+  match self {
+    :group(group) => "{group.name}"
+    :material(material, spelling) => if is_allowed {
+      material.main_name()
+    } else {
+      material.spelled(spelling)
+    }
+  }
+}
+
+fn Word.covers(self, material: Material) -> Bool {
+  match self {
+    :group(group) => material.group == group.name
+    :material(named, _) => named.covers(material)
+  }
+}
+
+fn Material.spelled(self, spelling: u8) -> Text {
+  names = @names()
+  names[Int(spelling) % names.size]
+}
+
+fn Rules.text(self) -> Text {
+  var lines: List<Text> = [
+    "forbidden fibers: {listed(@forbidden_fibers.map(word => word.text(false)))}",
+    "forbidden decorations: {listed(@forbidden_trims.map(trim => "{trim.name}"))}",
+  ]
+  if @allowed_fibers is some(words) {
+    lines.push("allowed fibers: {listed(words.map(word => word.text(true)))}")
+  }
+
+  if @allowed_trims is some(trims) {
+    lines.push("allowed decorations: {listed(trims.map(trim => "{trim.name}"))}")
+  }
+
+  lines.push(match @seams {
+    :no_seams => "seams: none"
+    :flat_seams => "seams: flat"
+    :any_seams => "seams: any"
+  })
+
+  lines.push(match @holes {
+    :no_holes => "holes: none"
+    :up_to(width) => "holes: up to {decimal(width)} in"
+    :any_holes => "holes: any"
+  })
+
+  lines.join("\n")
+}
+
+// She knits a swatch with three of each repeat, and looks for ever longer runs of yarn-overs.
+fn Sketch.widest_hole(self) -> (Int, Int)? {
+  var swatch = "", widest: (Int, Int)? = none, yarn_overs = 0
+  for at, round in @rounds() {
+    moves: List<Move> = match round {
+      some(row) => row.opening + row.repeat() + row.repeat() + row.repeat() + row.closing
+      none => [:knit]
+    }
+
+    for move in moves { swatch.add(move.leaves) }
+    while swatch.contains("o".repeat(yarn_overs + 1)) {
+      yarn_overs += 1
+      widest = (at + 1, yarn_overs)
+    }
+  }
+
+  widest
+}
+
+fn Rules.breaches(self, sketch: Sketch, ball: Ball) -> List<Breach> {
+  var found = List<Breach>()
+  for material in Material.all {
+    is_banned = @forbidden_fibers.any(word => word.covers(material))
+      or (@allowed_fibers is some(words) and not words.any(word => word.covers(material)))
+    if is_banned and ball.shares().any(share => share.0 == material) {
+      found.push(:fiber(Fiber.from_name(material.name) else panic("each material is a fiber")))
+    }
+  }
+
+  for trim in Decoration.all {
+    is_banned =
+      @forbidden_trims.has(trim) or (@allowed_trims is some(trims) and not trims.has(trim))
+    if is_banned and sketch.trims.has(trim) { found.push(:decoration(trim)) }
+  }
+
+  seams = [sketch.top.seam, sketch.side_seam]
+  if seams.has(:flat) and @seams is :no_seams { found.push(:seam(:flat)) }
+  if seams.has(:raised) and @seams is not :any_seams { found.push(:seam(:raised)) }
+  if sketch.widest_hole() is some((round, yarn_overs)) {
+    width = ball.stretched(yarn_overs)
+    if @holes is :no_holes or (@holes is :up_to(limit) and width.units > limit) {
+      found.push(:hole(round, width))
+    }
+  }
+
+  found
+}
+
 // A hospital.
-pub data Ward { bands: List<Band> }
+pub data Ward { bands: List<Band>, rules: Rules = Rules {} }
 
 pub fn Ward.text(self) -> Text {
   var text = ""
@@ -219,7 +361,7 @@ pub fn Ward.text(self) -> Text {
     text.add("\n")
   }
 
-  text + "allowed fibers: all\nforbidden decorations: pompom\nseams: none\nholes: any"
+  text + @rules.text()
 }
 
 fn is_within(length: Inches, span: Span) -> Bool { span.low <= length <= span.high }
@@ -251,7 +393,10 @@ fn Sketch.remedy(self, cast_on: Int, ball: Ball, band: Band) -> Remedy? {
 pub fn Sketch.report(self, cast_on: Int, ball: Ball, ward: Ward) -> Report {
   measurements = @measure(cast_on, ball)
   fitting = ward.bands.filter(band => fits(measurements, band))
-  verdict: Verdict = if fitting.is_empty() {
+  breaches = ward.rules.breaches(self, ball)
+  verdict: Verdict = if not breaches.is_empty() {
+    :refused(breaches)
+  } else if fitting.is_empty() {
     :misfit(ward.bands.map(band => Advice { band, remedy: @remedy(cast_on, ball, band) }))
   } else {
     :qualifies(fitting)

@@ -2,7 +2,7 @@
 import tasks
 import ./hospital_form { read_hospital }
 import ./hospitals { Report }
-import ./knitter { Ball, CastOn, Few, NearSize, Row, Rows, Sketch, Ward }
+import ./knitter { Ball, CastOn, Few, Holes, NearSize, Row, Rows, Rules, Sketch, Top, Ward }
 import ./pattern_form { read_pattern }
 import ./sizes { Band, Span }
 import ./wording { describe_report }
@@ -19,6 +19,12 @@ const baby = Ward {
       stretches_to: 15,
     },
   ],
+  rules: Rules {
+    allowed_fibers: some([:group(:plant)]),
+    forbidden_trims: [:pompom],
+    seams: :no_seams,
+    holes: :up_to(900),
+  },
 }
 
 // Compares the whole report, and again on each cast-on that it suggests.
@@ -53,7 +59,8 @@ test "any crown gets the slow knitter's answer" (
   is_grafted: Bool,
   cast_on: CastOn,
 ) {
-  expect_agreement(Sketch { body: if is_long { 39 } else { 35 }, crown, is_grafted }, cast_on)
+  top: Top = if is_grafted { :grafted } else { :gathered }
+  expect_agreement(Sketch { body: if is_long { 39 } else { 35 }, crown, top }, cast_on)
 }
 
 type NearSizes = List<NearSize> where 1 <= it.size <= 3
@@ -83,6 +90,31 @@ test "one row at any height gets her answer" (
 ) {
   sketch = Sketch { ..plain, lower: [row], crown: [] }
   expect_agreement(sketch, cast_on, ball, ward_near(sizes, sketch, cast_on, ball))
+}
+
+test "any rules get her answer" (
+  sketch: Sketch,
+  cast_on: CastOn,
+  ball: Ball,
+  sizes: NearSizes,
+  rules: Rules,
+) {
+  expect_agreement(sketch, cast_on, ball, Ward { ..ward_near(sizes, sketch, cast_on, ball), rules })
+}
+
+// In cotton, 1, 2 and 3 yarn-overs stretch to 0.22, 0.44 and 0.66 in.
+test "yarn-overs that meet get her answer on each side of a limit" {
+  moves: List<Few> = [[], [:lace_before], [:lace_after]]
+  row = Row {
+    opening: each(moves),
+    anchor: each(:lace_before, :lace_after),
+    more: each(moves),
+    closing: [],
+  }
+
+  holes: Holes = each(:no_holes, :up_to(21), :up_to(22), :up_to(65), :up_to(66))
+  ward = Ward { ..baby, rules: Rules { holes } }
+  expect_agreement(Sketch { body: 35, crown: [row, row] }, 72, cotton, ward)
 }
 
 test "a hat that narrows or widens gets her answer on each side of its lowest third" {
@@ -129,7 +161,7 @@ const hospital_text = """
 // Changes one byte of one of the three texts, or cuts it short there.
 test "damaged input gets an answer or a complaint" (position: u16, new_byte: u8?) {
   row = Row { opening: [:counted], anchor: :knit, more: [:eyelet], closing: [:decrease] }
-  pattern_text = Sketch { body: 39, crown: [row], is_grafted: true }.text(72)
+  pattern_text = Sketch { body: 39, crown: [row], top: :grafted }.text(72)
   var bytes = concat([pattern_text, "|", yarn_text, "|", hospital_text])
   at = Int(position) % bytes.size
   if new_byte is some(byte) { bytes[at] = byte } else { bytes.truncate(at) }
