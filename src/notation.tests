@@ -32,6 +32,67 @@ test "every stitch can be read by its name" {
   expect read_round("{text}, p1").opening.stitches == [stitch, :p]
 }
 
+test "every stitch uses and makes what it does on the needles" {
+  effects = [
+    ("k1, p1, sl1", 1, 1),
+    ("k2tog, p2tog, ssk, skp", 2, 1),
+    ("k3tog, p3tog, sk2p, s2kp, cdd", 3, 1),
+    ("kfb", 1, 2),
+    ("m1, m1l, m1r, yo", 0, 1),
+  ]
+  expect effects.sum(effect => effect.0.split(',').count()) == Stitch.all.size
+  for (names, uses, makes) in effects {
+    for name in names.split(',') {
+      expect (name, read_round("{name}, k5").work(uses + 5)) == (name, some(makes + 5))
+    }
+  }
+}
+
+type Times = Int where 1 <= it <= 3
+type Style = times | x | square
+type Part = knits(Times) | purls(Times) | decrease | eyelet | bracket(Parts, Times, Style)
+type Parts = List<Part> where 1 <= it.size <= 3
+
+fn text_of(parts: [Part]) -> Text {
+  parts
+    .map(part => match part {
+      :knits(count) => "k{count}"
+      :purls(count) => "purl {count}"
+      :decrease => "k2tog"
+      :eyelet => "yo"
+      :bracket(inner, count, :times) => "({text_of(inner)}) {count} times"
+      :bracket(inner, count, :x) => "({text_of(inner)})x{count}"
+      :bracket(inner, count, :square) => "[{text_of(inner)}] x {count}"
+    })
+    .join(", ")
+}
+
+fn stitches_of(parts: [Part]) -> List<Stitch> {
+  parts.flat_map(part => match part {
+    :knits(count) => List.filled(count, Stitch.k)
+    :purls(count) => List.filled(count, Stitch.p)
+    :decrease => List.filled(1, Stitch.k2tog)
+    :eyelet => List.filled(1, Stitch.yo)
+    :bracket(inner, count, _) => List.filled(count, stitches_of(inner)).flat_map(once => once)
+  })
+}
+
+test "brackets are written out in order, however they nest" (
+  opening: Parts,
+  repeat: Parts,
+  closing: Parts,
+) {
+  text = "{text_of(opening)}, *{text_of(repeat)}, ssk*, {text_of(closing)}"
+  expected = [stitches_of(opening), stitches_of(repeat) + [:ssk], stitches_of(closing)]
+  if expected.any(stitches => stitches.size > 10_000) {
+    expect read_round(text) fails Mistake { .. }
+    return
+  }
+
+  round = read_round(text)
+  expect [round.opening.stitches, round.repeat.stitches, round.closing.stitches] == expected
+}
+
 test "what isn't understood is refused" {
   expect written_out("k2, c4f") == "expected a stitch at 'c4f'"
   expect written_out("k4tog") == "expected a stitch at 'k4tog'"
@@ -41,6 +102,7 @@ test "what isn't understood is refused" {
   expect written_out("k, k2tog") == "expected a count, or 'to end' at ', k2tog'"
   expect written_out("(k1, p1)") == "expected a count such as '4 times', or 'to end' at the end"
   expect written_out("*k1; repeat from * 4 times") == "expected a stitch at '4 times'"
+  expect written_out("knit to last 2, k2tog") == "expected 'sts' at ', k2tog'"
   expect written_out("k0") == "expected a whole number from 1 to 10,000, but found '0'"
   expect written_out(".") == "the round has no stitches"
 }

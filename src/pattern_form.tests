@@ -18,6 +18,21 @@ test "earlier rounds are repeated in turn, and the last turn may be cut short" {
   expect with_rounds("round 1: *kfb*\nround 2: repeat round 1").follow().counts == [8, 16, 32]
 }
 
+test "any span of earlier rounds is repeated from its start" {
+  first = each(1..=4)
+  last = each(first..=4)
+  end = each(5 + last - first..=12)
+  start = "round 1: k1\nround 2: k2\nround 3: k3\nround 4: k4"
+  pattern = with_rounds("{start}\nrounds 5-{end}: repeat rounds {first}-{last}")
+  var expected: List<Int> = [1, 2, 3, 4], next = first
+  while expected.size < end {
+    expected.push(next)
+    next = if next == last { first } else { next + 1 }
+  }
+
+  expect pattern.rounds.map(round => round.opening.uses) == expected
+}
+
 test "rounds are numbered from 1, with no gap or overlap" {
   expect complaint("") == "there's no 'round 1:' line"
   expect complaint("round 2: knit") == "line 2: round 1 should come next"
