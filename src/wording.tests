@@ -42,3 +42,12 @@ test "a hat that narrows is given both widths, and is told if nothing would fit"
     "  No cast-on that works with this pattern would fit.",
   ]
 }
+
+test "a hat that's too short is told so, and how many rounds it takes" {
+  pattern = hat(64, "rounds 1-33: knit")
+  report = Hospital { bands: [newborn], policy: Policy {} }.judge(pattern, worsted())
+  expect describe_report(pattern, report).lines()[4..] == [
+    "  The hat is too short.",
+    "  No cast-on can mend its height. Make it 34 rounds in all, and check again.",
+  ]
+}

@@ -23,3 +23,11 @@ expect 0 'round 37       8' rounds pattern.txt
 expect 1 'needs a multiple of 8' rounds pattern.txt --cast-on 60
 expect 2 'no such file or folder' rounds missing.txt
 expect 0 usage --help
+
+# An answer that can't be written mustn't pass for good news.
+if [ -w /dev/full ]; then
+  code=0
+  "$PROGRAM" check pattern.txt yarn.txt hospital.txt > /dev/full 2> out || code=$?
+  [ "$code" = 3 ]
+  grep -q 'output was lost' out
+fi
