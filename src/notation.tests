@@ -77,11 +77,7 @@ fn stitches_of(parts: [Part]) -> List<Stitch> {
   })
 }
 
-test "brackets are written out in order, however they nest" (
-  opening: Parts,
-  repeat: Parts,
-  closing: Parts,
-) {
+fn expect_written_out(opening: Parts, repeat: Parts, closing: Parts) {
   text = "{text_of(opening)}, *{text_of(repeat)}, ssk*, {text_of(closing)}"
   expected = [stitches_of(opening), stitches_of(repeat) + [:ssk], stitches_of(closing)]
   if expected.any(stitches => stitches.size > 10_000) {
@@ -91,6 +87,21 @@ test "brackets are written out in order, however they nest" (
 
   round = read_round(text)
   expect [round.opening.stitches, round.repeat.stitches, round.closing.stitches] == expected
+}
+
+test "brackets are written out in order, however they nest" (
+  opening: Parts,
+  repeat: Parts,
+  closing: Parts,
+) {
+  expect_written_out(opening, repeat, closing)
+}
+
+// That's 6,561 stitches, and then 19,683.
+test "brackets that nest deeply are held to the limit" {
+  var parts: Parts = [:knits(3)]
+  for _ in 0..each(7, 8) { parts = [:bracket(parts, 3, :times)] }
+  expect_written_out([:eyelet], [:eyelet], parts)
 }
 
 test "what isn't understood is refused" {
