@@ -75,6 +75,8 @@ proof fn round_is_covered(a: [Stitch], b: [Stitch], round: Round, a_times: Int, 
   repeat = round.repeat.stitches
   same_stitches_follow(a, b, opening)
   same_stitches_follow(a + opening, b + opening, repeated(repeat, 2))
+
+  // A repeat has to use a stitch, so a hole can't run all the way through one.
   prove repeat.is_empty() or any stitch in repeat { stitch is not :yo }
   more_repeats_add_nothing(a + opening, repeat, a_times)
   more_repeats_add_nothing(b + opening, repeat, b_times)
@@ -93,39 +95,20 @@ proof fn more_repeats_add_nothing(start: [Stitch], repeat: [Stitch], times: Int)
     is_covered(start + repeated(repeat, 2), start + repeated(repeat, times))
   }
 
-  prove repeated(repeat, 1) == repeat
-  prove repeated(repeat, 2) == repeat + repeat
-
   fewer = start + repeated(repeat, times - 1)
-  prove start + repeated(repeat, times) == fewer + repeat
   if times > 1 { more_repeats_add_nothing(start, repeat, times - 1) }
   same_stitches_follow(fewer, start + repeat, repeat)
-  same_stitches_follow(start + repeat, fewer, repeat)
-  if not repeat.is_empty() {
-    run_is_broken(start, repeat)
-    run_is_broken(start + repeat, repeat)
-    run_is_broken(fewer, repeat)
-  }
 }
 
-proof fn run_is_broken(start: [Stitch], more: [Stitch]) {
-  require any stitch in more { stitch is not :yo }
-
-  claim last_run(start + more) == last_run(more)
-}
-
+// The holes in `more` depend only on the run of yarn-overs that comes just before it.
 proof fn same_stitches_follow(a: [Stitch], b: [Stitch], more: [Stitch]) {
-  claim longest_run(a + more) >= longest_run(a)
+  claim longest_run(a + more) >= longest_run(a) and longest_run(b + more) >= longest_run(b)
   claim if last_run(a) == last_run(b) {
     last_run(a + more) == last_run(b + more)
       and longest_run(a + more) <= max(longest_run(a), longest_run(b + more))
   }
 
-  claim longest_run(b + more) >= longest_run(b)
-
   if more.is_empty() { return }
   rest = more[..more.size - 1]
   same_stitches_follow(a, b, rest)
-  prove (a + more)[..a.size + rest.size] == a + rest
-  prove (b + more)[..b.size + rest.size] == b + rest
 }

@@ -213,13 +213,6 @@ fn read_names<T: Copy + Owned>(
     lists.flat_map(named => named).has(each) == any named in lists { named.has(each) }
   }
 
-  prove every each in all {
-    (any named in lists { named.has(each) })
-      == (text != "none" and any item in text.split(',') {
-        read_name(item.trim()) returns named and named.has(each)
-      })
-  }
-
   lists.flat_map(named => named)
 }
 

@@ -62,14 +62,12 @@ pub fn Pattern.widest_hole(self) -> Hole? {
     spec before = sample(@rounds[..at])
     spec earlier = widest
     stitches = round.expand(2)
-    prove sample(@rounds[..at + 1]) == before + stitches
     for done, stitch in stitches {
       invariant yarn_overs == last_run(before + stitches[..done])
       invariant (widest?.yarn_overs else 0) == longest_run(before + stitches[..done])
       invariant widest == earlier
         or (widest is some(hole) and hole.round == at + 1 and hole.yarn_overs > longest_run(before))
 
-      prove (before + stitches[..done + 1])[..before.size + done] == before + stitches[..done]
       yarn_overs = if stitch is :yo { yarn_overs + 1 } else { 0 }
       if yarn_overs > (widest?.yarn_overs else 0) { widest = Hole { round: at + 1, yarn_overs } }
     }

@@ -104,7 +104,6 @@ pub proof fn no_wide_hole_is_allowed(
       fabric = yarn.fabric()
       width = fabric.stretched_width(hole.yarn_overs)
       prove not policy.breaches(pattern, yarn).has(:hole(hole.round, width))
-      rounding_keeps_order(exact_stretched_width(fabric, hole.yarn_overs), width.units, limit.units)
       narrower_is_safe(size, hole.yarn_overs, fabric, policy.holes)
     }
   }

@@ -63,6 +63,8 @@ pub fn measure(pattern: Pattern, fabric: Fabric) -> Measurements? {
 
   progress = pattern.follow()
   if progress.snag is not none or progress.overgrown_round() is not none { return none }
+
+  // No count is over twice the cast-on, so no width is over twice the brim's.
   prove every count in progress.counts {
     fabric.width(count).units <= 2 * fabric.width(pattern.cast_on).units + 1
   } by {
@@ -71,6 +73,8 @@ pub fn measure(pattern: Pattern, fabric: Fabric) -> Measurements? {
 
   // The lowest third has to go over the head. Above that, a hat may narrow as it likes.
   fewest = progress.counts[..=pattern.rounds.size / 3].min() else panic("there's a cast-on")
+
+  // The fewest stitches make the least width, whether or not they're stretched.
   prove every count in progress.counts {
     if fewest <= count {
       fabric.width(fewest) <= fabric.width(count)

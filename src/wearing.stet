@@ -38,7 +38,6 @@ pub proof fn what_is_taken_goes_on(pattern: Pattern, fabric: Fabric, band: Band)
 
   height = exact_height(fabric, pattern.rounds.size)
   rounding_keeps_order(height, hat.tall.units, band.tall.low.units)
-  rounding_keeps_order(height, hat.tall.units, band.tall.high.units)
   rounding_keeps_order(exact_width(fabric, pattern.cast_on), hat.brim.units, band.around.high.units)
   prove every at, count in pattern.follow().counts {
     if 3 * at <= pattern.rounds.size { goes_around(count, fabric, band) }
@@ -52,11 +51,4 @@ proof fn what_measures_enough_goes_around(stitches: Count, fabric: Fabric, band:
   require if band.stretches_to is some(head) { fabric.stretched_width(stitches) >= head }
 
   claim goes_around(stitches, fabric, band)
-
-  width = fabric.width(stitches)
-  rounding_keeps_order(exact_width(fabric, stitches), width.units, band.around.low.units)
-  if band.stretches_to is some(head) {
-    stretched = fabric.stretched_width(stitches)
-    rounding_keeps_order(exact_stretched_width(fabric, stitches), stretched.units, head.units)
-  }
 }
