@@ -99,11 +99,11 @@ fn read_fiber_bans(form: Form) -> List<Fiber> {
   }
 
   banned = read_bans(form, "fibers", Fiber.all, allowed_fibers, forbidden_fibers)
+
+  // The proof matches the keys that read_bans builds, and then each list, with those in the claim.
   spec noun = "fibers"
-  prove "forbidden {noun}" == "forbidden fibers" and "allowed {noun}" == "allowed fibers"
   prove form.value("forbidden {noun}") == form.value("forbidden fibers")
   prove form.value("allowed {noun}") == form.value("allowed fibers")
-  prove every fiber: Fiber { Fiber.all.has(fiber) }
   prove every fiber: Fiber {
     if form.value("forbidden fibers") is some(list) {
       bans.lists(list, name => forbidden_fibers(name) returns named and named.has(fiber))
@@ -129,11 +129,11 @@ fn read_decoration_bans(form: Form) -> List<Decoration> {
   }
 
   banned = read_bans(form, "decorations", Decoration.all, decorations, decorations)
+
+  // The proof is the same as for fibers.
   spec noun = "decorations"
-  prove "forbidden {noun}" == "forbidden decorations" and "allowed {noun}" == "allowed decorations"
   prove form.value("forbidden {noun}") == form.value("forbidden decorations")
   prove form.value("allowed {noun}") == form.value("allowed decorations")
-  prove every decoration: Decoration { Decoration.all.has(decoration) }
   prove every decoration: Decoration {
     if form.value("forbidden decorations") is some(list) {
       bans.lists(list, name => decorations(name) returns named and named.has(decoration))
