@@ -2,7 +2,7 @@
 import ./bans
 import ./decorations { Decoration, read_decoration }
 import ./fibers { Fiber, Origin, read_fiber, read_main_name }
-import ./forms { Form, Mistake, mistake, name_key, range_ends, read_list }
+import ./forms { Form, Mistake, mistake, name_key, range_ends, read_list, says, tidy_lines }
 import ./hospitals { Hospital }
 import ./patterns { Seam }
 import ./policies { HoleRule, Policy }
@@ -20,19 +20,26 @@ pub fn read_hospital(text: Str) -> Hospital fails Mistake {
   Hospital { bands, policy: read_policy(form) }
 }
 
+const rule_keys = [
+  "allowed fibers",
+  "forbidden fibers",
+  "allowed decorations",
+  "forbidden decorations",
+  "seams",
+  "holes",
+]
+
 pub fn hospital_form(text: Str) -> Form fails Mistake {
-  Form(
-    text,
-    [
-      "allowed fibers",
-      "forbidden fibers",
-      "allowed decorations",
-      "forbidden decorations",
-      "seams",
-      "holes",
-    ],
-    labeled: ["size"],
-  )
+  // The rules in the form are just those in the text.
+  claim if succeeds {
+    every key in rule_keys {
+      every value: Str {
+        (result.value(key) is some(found) and found == value) == says(tidy_lines(text), key, value)
+      }
+    }
+  }
+
+  Form(text, rule_keys, labeled: ["size"])
 }
 
 fn read_policy(form: Form) -> Policy {
