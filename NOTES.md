@@ -32,8 +32,9 @@ None.
 - Lengths are in inches. An estimate is rounded to the nearest hundredth before it's judged, with a
   half going up. A band includes its ends.
 - A number in a file has at most two decimals. A band's lengths have no upper limit.
-- A count, gauge or percentage beyond 10,000 is refused, and so is a round of more stitches than
-  that. Repeats are written out in memory, so a few digits could otherwise ask for gigabytes.
+- A count, gauge or percentage beyond 10,000 is refused, and so is a round with more stitches than
+  that before, in or after its uncounted repeat. Repeats are written out in memory, so a few digits
+  could otherwise ask for gigabytes.
 - A line ends with LF or CR LF. Any other line break, as pasted from a word processor, counts as a
   space. But a comment is refused if one would hide a line that isn't a comment.
 - An uncounted repeat is worked at least once. Brackets nest at most 100 deep.
@@ -49,9 +50,10 @@ None.
 - A ban on merino or lambswool bans all wool, since a label needn't say which it is. An allowed list
   takes only a fiber's main name, so that allowing merino can't allow all wool.
 - A rule about viscose covers bamboo. Both count as plant fibers, and metallic thread as synthetic.
+- In a hospital's list of fibers or decorations, `any` means the same as `all`.
 - If something is both allowed and forbidden, it's forbidden.
 - Suggestions are made only if nothing is forbidden and no size qualifies. They're also made for a
   pattern that doesn't come out even, or that grows too much to be sized.
 - Of two counts that are equally near the pattern's, the larger is suggested.
-- If the height is wrong for a size, the nearest number of rounds is suggested in place of a cast-
-  on.
+- If the height is wrong for a size, the nearest number of rounds is suggested in place of a
+  cast-on.

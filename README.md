@@ -97,29 +97,56 @@ A reader fails with a `Mistake`, which has a message and a line number. The verd
 are plain data, so they can also be built without any text.
 
 ## What's proved
-These hold whenever the library gives an answer, about the pattern, yarn and rules as they were read.
+These hold whenever the library gives an answer.
+
+**From the text of the files to the verdict.** Splitting a file into lines, tidying their spaces, and
+which fiber or decoration a single name stands for are only tested.
+- A fiber on the label, or a decoration in the pattern, fails the hat if a line of the hospital's
+  forbids it, or if an allowed list leaves it out. That covers `all`, `none`, the groups, and the
+  kinds of wool and viscose.
+- No other fiber or decoration is banned, and no name in a hospital's lists is passed over.
+- The hospital's rule for seams is read as it's written, and so is the kind of its rule for holes.
+  Reading the width after `up to` is only tested.
+
+**About the pattern, yarn and rules as they were read.**
 - Each round uses exactly the stitches that the one before it left. The counting stops only at a round
   that can't, at more than 10,000 stitches, or at a finish that needs an even number. Such a pattern
   qualifies for no size.
 - A forbidden fiber, decoration or seam fails the hat whatever its size, and is named. No other fiber,
-  decoration or seam is named. Where no holes are allowed, any hole that was found fails it too.
+  decoration or seam is named.
+- On any cast-on, no run of yarn-overs is longer than the hole that's found. That hole is really there
+  if each repeat is worked at least twice. It fails the hat exactly when holes are forbidden, or its
+  stretched width is over the limit.
+- Each estimate is the nearest hundredth to what NOTES.md gives, for any gauge, blend or swatch. The
+  brim is the cast-on edge, and the height counts every round. The narrowest and stretched widths are
+  those of the round in the lowest third that has the fewest stitches.
+- More stitches or rounds never make a smaller estimate, and nor does stretching.
 - A hat with a round of more than twice its cast-on qualifies for no size. So no round of a hat that
   qualifies is estimated at over twice as far around as its size allows, plus 0.01 in for rounding.
 - Any other hat that can be knitted and breaks no rule qualifies for just those sizes whose bands hold
   its estimated measurements.
+- Rounding a length never lets a hat through by more than 0.005 in. Within that, one that qualifies is
+  the right height, its brim isn't too loose, every round in its lowest third is wide enough and
+  stretches far enough, and no hole is too wide.
 - A suggested cast-on is a whole number that works with every round and the finish, and the hat then
   qualifies for that size. If an allowed hat fits no size, each size that any cast-on up to 10,000
-  would fit gets the nearest such count.
-- More stitches never make a smaller washed width, and nor does stretching. No round in the lowest
-  third is estimated to be tighter than the width that's reported.
+  would qualify it for gets the nearest such count, and a tie goes to the larger.
+- Other rounds are suggested only for a size that the hat is the wrong height for. If any number up to
+  10,000 gives the right height, the nearest is suggested. The hat may still miss in other ways.
 
 ## What's only tested
-- Reading the three files, which includes expanding counted repeats and knowing the names of fibers.
-- How many stitches each kind of stitch uses and makes.
-- Finding holes, and holding their width against a limit.
-- The arithmetic of the estimates. The figures for each fiber haven't been checked against real yarn.
+- The rest of reading the three files: sizes, numbers, rounds and their repeats, the finish and a
+  pattern's seams. A stray word is tried at every position of every kind of line.
+- The tables: how many stitches each kind of stitch uses and makes, what each finish needs and leaves,
+  and each fiber's names, group and figures. Every name is tried against every other. The figures
+  haven't been checked against real yarn.
+- That a reader accepts all that it should.
 - The wording of reports, including which round is named as more than twice the cast-on.
 - The command.
 
-Generated patterns are also compared with a model that knits them one stitch at a time. Overflow and
-indexes that aren't proved safe are checked at run time.
+Generated patterns, yarns and hospitals are also given to the library as text, and its whole report is
+compared with that of a slow knitter, who works one stitch at a time. Overflow and indexes that aren't
+proved safe are checked at run time.
+
+The claims use definitions that are written out apart from the code, in src/estimates.stet,
+src/wearing.stet, src/holes.stet and src/bans.stet. `stet prove --list-claims` lists the claims.
