@@ -68,6 +68,7 @@ pub fn measure(pattern: Pattern, fabric: Fabric) -> Measurements? {
   prove every count in progress.counts {
     fabric.width(count).units <= 2 * fabric.width(pattern.cast_on).units + 1
   } by {
+    // The extra hundredth comes of rounding.
     width_at_most_doubles(fabric, pattern.cast_on, count)
   }
 
