@@ -32,3 +32,7 @@ test "what's forbidden fails a hat that fits, one that doesn't and one that can'
   expect verdict(cast_on, "99% acrylic, 1% wool") == :refused([:fiber(:wool)])
   expect verdict(cast_on, decorations: "pompom") == :refused([:decoration(:pompom)])
 }
+
+test "a ban on wool that's built without text covers superwash wool" {
+  expect verdict(64, "100% superwash merino") == :refused([:fiber(:superwash_wool)])
+}
