@@ -66,7 +66,8 @@ spec fn is_group(name: Str) -> Bool {
   any origin: Origin { key_of(name) == origin.name }
 }
 
-spec fn covers(named: Fiber, fiber: Fiber) -> Bool {
+// Whether a rule that names one fiber is about the other.
+pub spec fn covers(named: Fiber, fiber: Fiber) -> Bool {
   fiber == named
     or (named is :wool and fiber is :superwash_wool)
     or (named is :viscose and fiber is :bamboo)

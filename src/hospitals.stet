@@ -1,5 +1,6 @@
 // The library's main call, which judges a pattern and a yarn by a hospital's requirements.
 import ./advice { Advice, advise, is_preferred }
+import ./bans { covers }
 import ./holes { is_hole, spiral }
 import ./patterns { Pattern, Progress }
 import ./policies { Breach, Policy, is_safe, no_wide_hole_is_allowed }
@@ -20,8 +21,8 @@ pub data Report { progress: Progress, measurements: Measurements?, verdict: Verd
 
 pub fn Hospital.judge(self, pattern: Pattern, yarn: Yarn) -> Report {
   // Whatever is forbidden fails the hat, and nothing else is refused.
-  claim if yarn.contents.any(share => @policy.forbidden_fibers.has(share.fiber)) {
-    result.verdict is :refused(_)
+  claim every named in @policy.forbidden_fibers {
+    if yarn.contents.any(share => covers(named, share.fiber)) { result.verdict is :refused(_) }
   }
 
   claim if pattern.decorations.any(each => @policy.forbidden_decorations.has(each)) {

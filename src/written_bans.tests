@@ -1,5 +1,7 @@
 // The proofs leave out what each name stands for, so these try every name against every other.
 import ./forms { Mistake }
+import ./hospitals { Hospital }
+import ./policies { Policy }
 import ./samples { hat, worsted }
 import ./vocabulary { Material, groups, trims }
 
@@ -10,9 +12,12 @@ fn rules(
   "size any: 0.01-99 in around, 0.01-99 in tall\n{fibers}\n{decorations}\nseams: any\nholes: any"
 }
 
-// Tries each name of each fiber, as a trace at each end of a label that's otherwise allowed.
 fn expect_fibers_refused(line: Str, is_banned: fn(Material) -> Bool) {
-  hospital = read_hospital(rules(fibers: line))
+  expect_refuses(read_hospital(rules(fibers: line)), is_banned)
+}
+
+// Tries each name of each fiber, as a trace at each end of a label that's otherwise allowed.
+fn expect_refuses(hospital: Hospital, is_banned: fn(Material) -> Bool) {
   pattern = hat(60, "round 1: knit")
   bulk = (Material.all.first_where(material => not is_banned(material)) else :cotton).main_name()
   for material in Material.all {
@@ -49,6 +54,16 @@ test "a fiber is allowed by its main name, and by no other" {
       ..,
     }
   }
+}
+
+fn fiber_of(material: Material) -> Fiber {
+  Fiber.from_name(material.name) else panic("each material is a fiber")
+}
+
+test "a ban that's built without text covers what a written one does" {
+  named = each(Material.all)
+  policy = Policy { forbidden_fibers: [fiber_of(named)] }
+  expect_refuses(Hospital { bands: [], policy }, material => named.covers(material))
 }
 
 test "a group stands for just its own fibers" {
