@@ -94,7 +94,8 @@ pub fn verdict_on(pattern: Str, yarn: Str, hospital: Str) -> Verdict {
 
 A reader fails with a `Mistake`, which has a message and a line number. The verdict is
 `:refused(breaches)`, `:qualifies(bands)` or `:misfit(advice)`. A `Pattern`, a `Yarn` and a `Hospital`
-are plain data, so they can also be built without any text.
+are plain data, so they can also be built without any text. A hospital's `Policy` has `allowed_fibers`
+and `forbidden_fibers`, which cover the kinds of wool and viscose just as the written lists do.
 
 ## What's proved
 These hold whenever the library gives an answer.
@@ -112,8 +113,9 @@ which fiber or decoration a single name stands for are only tested.
 - Each round uses exactly the stitches that the one before it left. The counting stops only at a round
   that can't, at more than 10,000 stitches, or at a finish that needs an even number. Such a pattern
   qualifies for no size.
-- A forbidden fiber, decoration or seam fails the hat whatever its size, and is named. No other fiber,
-  decoration or seam is named.
+- A forbidden fiber, decoration or seam fails the hat whatever its size, and is named. So does a fiber
+  that isn't allowed. A rule about wool covers superwash wool, and one about viscose covers bamboo. No
+  other fiber, decoration or seam is named.
 - On any cast-on, no run of yarn-overs is longer than the hole that's found. That hole is really there
   if each repeat is worked at least twice. It fails the hat exactly when holes are forbidden, or its
   stretched width is over the limit.

@@ -7,9 +7,7 @@ import ./policies { Policy }
 
 // Whether the policy is just what the form says, apart from how wide a hole may be.
 pub spec fn is_stated(form: Form, policy: Policy) -> Bool {
-  (every fiber: Fiber {
-    policy.forbidden_fibers.has(fiber) == bans_fiber(form, fiber)
-  })
+  (every fiber: Fiber { policy.rules_out(fiber) == bans_fiber(form, fiber) })
     and (every decoration: Decoration {
       policy.forbidden_decorations.has(decoration) == bans_decoration(form, decoration)
     })
@@ -25,8 +23,35 @@ pub spec fn is_stated(form: Form, policy: Policy) -> Bool {
 }
 
 pub spec fn bans_fiber(form: Form, fiber: Fiber) -> Bool {
-  (form.value("forbidden fibers") is some(list) and lists(list, name => forbids(name, fiber)))
-    or (form.value("allowed fibers") is some(list) and not lists(list, name => allows(name, fiber)))
+  opaque
+
+  (form.value("forbidden fibers") is some(list) and forbids(list, fiber))
+    or (form.value("allowed fibers") is some(list) and not allows(list, fiber))
+}
+
+// Whether these are just the fibers that the form names. With no allowed list, all are allowed.
+pub spec fn are_fibers_listed(form: Form, allowed: [Fiber], forbidden: [Fiber]) -> Bool {
+  (every fiber: Fiber {
+    allowed.has(fiber)
+      == if form.value("allowed fibers") is some(list) {
+        lists(list, name => is_main_name_of(name, fiber))
+      } else {
+        true
+      }
+  })
+    and every fiber: Fiber {
+      forbidden.has(fiber)
+        == (form.value("forbidden fibers") is some(list)
+          and lists(list, name => is_a_name_of(name, fiber)))
+    }
+}
+
+pub proof fn what_is_listed_is_banned(form: Form, allowed: [Fiber], forbidden: [Fiber]) {
+  require are_fibers_listed(form, allowed, forbidden)
+
+  claim every fiber: Fiber {
+    bans_fiber(form, fiber) == (fiber.is_covered_by(forbidden) or not fiber.is_covered_by(allowed))
+  }
 }
 
 pub spec fn bans_decoration(form: Form, decoration: Decoration) -> Bool {
@@ -47,15 +72,28 @@ pub spec fn knows(list: Str, is_known: pure fn(Str) -> Bool) -> Bool {
 }
 
 // A forbidden list takes any name that a yarn's label could use.
-pub spec fn forbids(name: Str, fiber: Fiber) -> Bool {
-  if is_group(name) { return key_of(name) == fiber.origin.name }
-  read_fiber(name) returns named and covers(named, fiber)
+pub spec fn forbids(list: Str, fiber: Fiber) -> Bool {
+  any named: Fiber {
+    covers(named, fiber) and lists(list, name => is_a_name_of(name, named))
+  }
 }
 
 // An allowed list takes only a fiber's main name.
-pub spec fn allows(name: Str, fiber: Fiber) -> Bool {
+pub spec fn allows(list: Str, fiber: Fiber) -> Bool {
+  any named: Fiber {
+    covers(named, fiber) and lists(list, name => is_main_name_of(name, named))
+  }
+}
+
+// In these two, a group's name is also a name of each fiber in it.
+pub spec fn is_a_name_of(name: Str, fiber: Fiber) -> Bool {
   if is_group(name) { return key_of(name) == fiber.origin.name }
-  read_main_name(name) returns named and covers(named, fiber)
+  read_fiber(name) returns named and named == fiber
+}
+
+pub spec fn is_main_name_of(name: Str, fiber: Fiber) -> Bool {
+  if is_group(name) { return key_of(name) == fiber.origin.name }
+  read_main_name(name) returns named and named == fiber
 }
 
 pub spec fn names(name: Str, decoration: Decoration) -> Bool {

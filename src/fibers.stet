@@ -1,4 +1,5 @@
 // The fibers that a yarn's label can list.
+import ./bans
 import ./forms { key_of, name_key, read_choice }
 
 pub type Origin = animal | plant | synthetic
@@ -29,12 +30,14 @@ pub table Fiber  | origin: Origin | shrinkage: u8 | stretch: u8 {
   polyester      | :synthetic     | 0             | 20
 }
 
-// The fibers that a hospital's rule about this one covers.
-pub fn Fiber.kinds(self) -> List<Fiber> {
-  match self {
-    :wool => [:wool, :superwash_wool]
-    :viscose => [:viscose, :bamboo]  // Nearly all bamboo yarn is viscose.
-    else => [self]
+// Whether a hospital's list that names these fibers is about this one.
+pub fn Fiber.is_covered_by(self, named: [Fiber]) -> Bool {
+  claim result == named.any(each => bans.covers(each, self))
+
+  named.has(self) or match self {
+    :superwash_wool => named.has(:wool)
+    :bamboo => named.has(:viscose)  // Nearly all bamboo yarn is viscose.
+    else => false
   }
 }
 

@@ -45,8 +45,11 @@ pub fn hospital_form(text: Str) -> Form fails Mistake {
 fn read_policy(form: Form) -> Policy {
   claim if succeeds { bans.is_stated(form, result) }
 
+  fibers = read_fiber_lists(form)
+  proof bans.what_is_listed_is_banned(form, fibers.allowed, fibers.forbidden)
   Policy {
-    forbidden_fibers: read_fiber_bans(form),
+    allowed_fibers: fibers.allowed,
+    forbidden_fibers: fibers.forbidden,
     forbidden_decorations: read_decoration_bans(form),
     forbidden_seams: form.required("seams", read_forbidden_seams),
     holes: form.required("holes", read_hole_rule),
@@ -100,32 +103,44 @@ fn read_inches(text: Str) -> Inches {
   fail mistake("expected a length above 0 with at most two decimals, but found '{text}'")
 }
 
-fn read_fiber_bans(form: Form) -> List<Fiber> {
+fn read_fiber_lists(form: Form) -> Lists<Fiber> {
   claim if succeeds {
-    every fiber: Fiber { result.has(fiber) == bans.bans_fiber(form, fiber) }
+    bans.are_fibers_listed(form, result.allowed, result.forbidden)
   }
 
-  banned = read_bans(form, "fibers", Fiber.all, allowed_fibers, forbidden_fibers)
+  lists = read_lists(form, "fibers", Fiber.all, allowed_fibers, forbidden_fibers)
 
-  // The proof matches the keys that read_bans builds, and then each list, with those in the claim.
+  // The proof matches the keys that read_lists builds, and then each list, with those in the claim.
   spec noun = "fibers"
   prove form.value("forbidden {noun}") == form.value("forbidden fibers")
   prove form.value("allowed {noun}") == form.value("allowed fibers")
   prove every fiber: Fiber {
     if form.value("forbidden fibers") is some(list) {
       bans.lists(list, name => forbidden_fibers(name) returns named and named.has(fiber))
-        == bans.lists(list, name => bans.forbids(name, fiber))
+        == bans.lists(list, name => bans.is_a_name_of(name, fiber))
     }
   }
 
   prove every fiber: Fiber {
     if form.value("allowed fibers") is some(list) {
       bans.lists(list, name => allowed_fibers(name) returns named and named.has(fiber))
-        == bans.lists(list, name => bans.allows(name, fiber))
+        == bans.lists(list, name => bans.is_main_name_of(name, fiber))
     }
   }
 
-  banned
+  prove every fiber: Fiber {
+    if form.value("forbidden fibers") is some(list) {
+      lists.forbidden.has(fiber) == bans.lists(list, name => bans.is_a_name_of(name, fiber))
+    }
+  }
+
+  prove every fiber: Fiber {
+    if form.value("allowed fibers") is some(list) {
+      lists.allowed.has(fiber) == bans.lists(list, name => bans.is_main_name_of(name, fiber))
+    }
+  }
+
+  lists
 }
 
 fn read_decoration_bans(form: Form) -> List<Decoration> {
@@ -135,7 +150,7 @@ fn read_decoration_bans(form: Form) -> List<Decoration> {
     }
   }
 
-  banned = read_bans(form, "decorations", Decoration.all, decorations, decorations)
+  lists = read_lists(form, "decorations", Decoration.all, decorations, decorations)
 
   // The proof is the same as for fibers.
   spec noun = "decorations"
@@ -155,27 +170,47 @@ fn read_decoration_bans(form: Form) -> List<Decoration> {
     }
   }
 
-  banned
+  lists.banned(Decoration.all)
 }
 
+data Lists<T> { allowed: List<T>, forbidden: List<T> }
+
 // Something is banned if it's on the forbidden list, or missing from the allowed one.
-fn read_bans<T: Copy + Equal + Owned>(
+fn Lists.banned<T: Copy + Equal + Owned>(self, all: [T]) -> List<T> {
+  claim every each in all {
+    result.has(each) == (@forbidden.has(each) or not @allowed.has(each))
+  }
+
+  all.filter(each => @forbidden.has(each) or not @allowed.has(each))
+}
+
+// One of the two lists may be left out, and then it bans nothing.
+fn read_lists<T: Copy + Equal + Owned>(
   form: Form,
   noun: Str,
   all: [T],
   read_allowed: fn(Str) -> List<T> fails Mistake,
   read_forbidden: fn(Str) -> List<T> fails Mistake,
-) -> List<T> {
+) -> Lists<T> {
   spec allowed_list = form.value("allowed {noun}")
   spec forbidden_list = form.value("forbidden {noun}")
 
   claim if succeeds {
     every each in all {
-      result.has(each)
-        == ((forbidden_list is some(list)
-            and bans.lists(list, name => read_forbidden(name) returns named and named.has(each)))
-          or (allowed_list is some(list)
-            and not bans.lists(list, name => read_allowed(name) returns named and named.has(each))))
+      result.allowed.has(each)
+        == if allowed_list is some(list) {
+          bans.lists(list, name => read_allowed(name) returns named and named.has(each))
+        } else {
+          true
+        }
+    }
+  }
+
+  claim if succeeds {
+    every each in all {
+      result.forbidden.has(each)
+        == (forbidden_list is some(list)
+          and bans.lists(list, name => read_forbidden(name) returns named and named.has(each)))
     }
   }
 
@@ -194,10 +229,7 @@ fn read_bans<T: Copy + Equal + Owned>(
     fail mistake("there's no 'allowed {noun}:' or 'forbidden {noun}:' line")
   }
 
-  all.filter(
-    each => (forbidden is some(list) and list.has(each))
-      or (allowed is some(list) and not list.has(each))
-  )
+  Lists { allowed: allowed else copy all, forbidden: forbidden else [] }
 }
 
 fn read_names<T: Copy + Owned>(
@@ -233,19 +265,19 @@ fn decorations(name: Str) -> List<Decoration> {
 
 fn forbidden_fibers(name: Str) -> List<Fiber> {
   claim if succeeds {
-    every fiber: Fiber { result.has(fiber) == bans.forbids(name, fiber) }
+    every fiber: Fiber { result.has(fiber) == bans.is_a_name_of(name, fiber) }
   }
 
-  fibers_from(name) else read_fiber(name).kinds()
+  fibers_from(name) else [read_fiber(name)]
 }
 
 // This takes none of a fiber's other names, since allowing merino mustn't allow all wool.
 fn allowed_fibers(name: Str) -> List<Fiber> {
   claim if succeeds {
-    every fiber: Fiber { result.has(fiber) == bans.allows(name, fiber) }
+    every fiber: Fiber { result.has(fiber) == bans.is_main_name_of(name, fiber) }
   }
 
-  fibers_from(name) else read_main_name(name).kinds()
+  fibers_from(name) else [read_main_name(name)]
 }
 
 // The fibers that "animal", "plant" or "synthetic" stands for.

@@ -11,7 +11,11 @@ fn form_with(
 }
 
 fn policy_of(text: Str) -> Policy { read_hospital(text).policy }
-fn banned(fibers: Str) -> List<Fiber> { policy_of(form_with(fibers: fibers)).forbidden_fibers }
+
+fn banned(fibers: Str) -> List<Fiber> {
+  policy = policy_of(form_with(fibers: fibers))
+  Fiber.all.filter(fiber => policy.rules_out(fiber))
+}
 
 fn complaint(text: Str) -> Text {
   _ = read_hospital(text) catch e { return "{e}" }

@@ -1,4 +1,5 @@
 // What a hospital won't take in a hat of any size.
+import ./bans
 import ./decorations { Decoration }
 import ./estimates { exact_stretched_width, rounding_keeps_order }
 import ./fibers { Fiber }
@@ -9,7 +10,9 @@ import ./yarns { Fabric, Inches, Yarn }
 
 pub type HoleRule = forbidden | up_to(Inches) | allowed
 
+// In either list of fibers, wool covers superwash wool, and viscose covers bamboo.
 pub data Policy {
+  allowed_fibers: List<Fiber> = Fiber.all,
   forbidden_fibers: List<Fiber> = [],
   forbidden_decorations: List<Decoration> = [],
   forbidden_seams: List<Seam> = [],
@@ -22,11 +25,19 @@ pub type Breach =
   | seam(Seam)
   | hole(round: Count, width: Inches)
 
+pub fn Policy.rules_out(self, fiber: Fiber) -> Bool {
+  claim result
+    == (@forbidden_fibers.any(named => bans.covers(named, fiber))
+      or not @allowed_fibers.any(named => bans.covers(named, fiber)))
+
+  fiber.is_covered_by(@forbidden_fibers) or not fiber.is_covered_by(@allowed_fibers)
+}
+
 // Everything about the hat that the policy forbids.
 pub fn Policy.breaches(self, pattern: Pattern, yarn: Yarn) -> List<Breach> {
   claim every fiber: Fiber {
     result.has(:fiber(fiber))
-      == (@forbidden_fibers.has(fiber) and yarn.contents.any(share => share.fiber == fiber))
+      == (@rules_out(fiber) and yarn.contents.any(share => share.fiber == fiber))
   }
 
   claim every decoration: Decoration {
@@ -51,12 +62,15 @@ pub fn Policy.breaches(self, pattern: Pattern, yarn: Yarn) -> List<Breach> {
         and (@holes is :forbidden or (@holes is :up_to(limit) and width > limit)))
   }
 
-  fibers = @forbidden_fibers.filter(fiber => yarn.contents.any(share => share.fiber == fiber))
+  fibers = @ruled_out_in(yarn)
   decorations = @forbidden_decorations.filter(decoration => pattern.decorations.has(decoration))
   seams = @forbidden_seams.filter(seam => pattern.has_seam(seam))
   var found = fibers.map(fiber => Breach.fiber(fiber))
     + decorations.map(decoration => Breach.decoration(decoration))
     + seams.map(seam => Breach.seam(seam))
+
+  // Only the first of those three lists names any fibers.
+  prove every fiber: Fiber { found.has(:fiber(fiber)) == fibers.has(fiber) }
 
   if pattern.widest_hole() is some(hole) {
     // A hole is widest when the hat is on a head.
@@ -65,6 +79,14 @@ pub fn Policy.breaches(self, pattern: Pattern, yarn: Yarn) -> List<Breach> {
   }
 
   found
+}
+
+fn Policy.ruled_out_in(self, yarn: Yarn) -> List<Fiber> {
+  claim every fiber: Fiber {
+    result.has(fiber) == (@rules_out(fiber) and yarn.contents.any(share => share.fiber == fiber))
+  }
+
+  Fiber.all.filter(fiber => @rules_out(fiber) and yarn.contents.any(share => share.fiber == fiber))
 }
 
 fn HoleRule.allows(self, width: Inches) -> Bool {

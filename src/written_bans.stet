@@ -19,10 +19,8 @@ pub proof fn a_written_fiber_ban_holds(
   fiber: Fiber,
 ) {
   require says(tidy_lines(yarn_text), "contents", label) and is_on_label(fiber, label)
-  require (says(tidy_lines(rules), "forbidden fibers", list)
-      and lists(list, name => forbids(name, fiber)))
-    or (says(tidy_lines(rules), "allowed fibers", list)
-      and not lists(list, name => allows(name, fiber)))
+  require (says(tidy_lines(rules), "forbidden fibers", list) and forbids(list, fiber))
+    or (says(tidy_lines(rules), "allowed fibers", list) and not allows(list, fiber))
 
   claim if read_hospital(rules) returns hospital {
     if read_yarn(yarn_text) returns yarn {
@@ -43,7 +41,7 @@ pub proof fn a_written_fiber_ban_holds(
       prove bans.bans_fiber(form, fiber)
     }
 
-    prove hospital.policy.forbidden_fibers.has(fiber)
+    prove hospital.policy.rules_out(fiber)
     if read_yarn(yarn_text) returns yarn { prove yarn.contents.any(share => share.fiber == fiber) }
   }
 }

@@ -60,10 +60,12 @@ fn fiber_of(material: Material) -> Fiber {
   Fiber.from_name(material.name) else panic("each material is a fiber")
 }
 
-test "a ban that's built without text covers what a written one does" {
+test "a list that's built without text covers what a written one does" {
   named = each(Material.all)
-  policy = Policy { forbidden_fibers: [fiber_of(named)] }
-  expect_refuses(Hospital { bands: [], policy }, material => named.covers(material))
+  forbids = Policy { forbidden_fibers: [fiber_of(named)] }
+  expect_refuses(Hospital { bands: [], policy: forbids }, material => named.covers(material))
+  allows = Policy { allowed_fibers: [fiber_of(named)] }
+  expect_refuses(Hospital { bands: [], policy: allows }, material => not named.covers(material))
 }
 
 test "a group stands for just its own fibers" {
