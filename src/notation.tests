@@ -1,3 +1,5 @@
+import tasks
+
 // The round with its counted repeats written out, and stars around the uncounted one.
 fn written_out(text: Str) -> Text {
   round = read_round(text) catch e { return e.message }
@@ -137,6 +139,23 @@ test "a short line can't fill the memory or the stack" {
   expect read_round("(k100) 100 times").opening.uses == 10_000
   expect written_out("((k10000) x10000) x10000") == "the round has more than 10,000 stitches"
   expect written_out("(".repeat(100_000)) == "the brackets go too deep"
+}
+
+test "the limit on stitches is for the whole round" {
+  expect written_out("k4000, *k4000*, k4000") == "the round has more than 10,000 stitches"
+}
+
+// Reads a round with 32 MB of memory, and returns its complaint.
+fn complaint_in_little_memory(text: Str) -> Text {
+  tasks.isolated(limits: tasks.Limits { memory: 32 << 20 }, () => {
+    _ = read_round(text) catch e { return e.message }
+    "no complaint"
+  })
+}
+
+test "a long line of large counts is refused before it fills the memory" {
+  expect complaint_in_little_memory("k10000, ".repeat(10_000))
+    == "the round has more than 10,000 stitches"
 }
 
 // Many such rounds once made a hole so wide that its width overflowed.
