@@ -82,7 +82,7 @@ fn stitches_of(parts: [Part]) -> List<Stitch> {
 fn expect_written_out(opening: Parts, repeat: Parts, closing: Parts) {
   text = "{text_of(opening)}, *{text_of(repeat)}, ssk*, {text_of(closing)}"
   expected = [stitches_of(opening), stitches_of(repeat) + [:ssk], stitches_of(closing)]
-  if expected.any(stitches => stitches.size > 10_000) {
+  if expected.sum(stitches => stitches.size) > 10_000 {
     expect read_round(text) fails Mistake { .. }
     return
   }
@@ -156,6 +156,31 @@ fn complaint_in_little_memory(text: Str) -> Text {
 test "a long line of large counts is refused before it fills the memory" {
   expect complaint_in_little_memory("k10000, ".repeat(10_000))
     == "the round has more than 10,000 stitches"
+}
+
+type Copies = Int where 0 <= it <= 10_000
+type Wrapping = bare | bracketed | nested
+
+// Many copies of a count, which may have brackets around each one or around them all.
+data Block { count: Count, copies: Copies, wrapping: Wrapping }
+
+fn Block.text(self) -> Text {
+  match @wrapping {
+    :bare => "k{@count}, ".repeat(@copies)
+    :bracketed => "(k1) x{@count}, ".repeat(@copies)
+    :nested => if @copies == 0 { "" } else { "[({"k{@count}, ".repeat(@copies)}) x1] x1, " }
+  }
+}
+
+test "any round is read or refused in little memory, by its stitches in all" (
+  opening: Block,
+  repeat: Block,
+  closing: Block,
+) {
+  text = "{opening.text()} *{repeat.text()} p1* {closing.text()}"
+  size = [opening, repeat, closing].sum(block => block.count * block.copies) + 1
+  expect complaint_in_little_memory(text)
+    == if size <= 10_000 { "no complaint" } else { "the round has more than 10,000 stitches" }
 }
 
 // Many such rounds once made a hole so wide that its width overflowed.

@@ -50,7 +50,8 @@ pub fn Run.new(take stitches: List<Stitch>) -> Run {
 // A round works `opening`, then `repeat` as many times as there are stitches for, then `closing`.
 // One that spells out all of its stitches has an empty repeat.
 pub data Round { opening: Run, repeat: Run, closing: Run }
-  where repeat.uses > 0 or repeat.stitches.is_empty()
+  where repeat.uses > 0 or repeat.stitches.is_empty(),
+    opening.stitches.size + repeat.stitches.size + closing.stitches.size <= max_count
 
 // Whether working the repeat `times` times takes exactly `before` stitches, and leaves `after`.
 pub spec fn Round.is_worked(self, times: Int, before: Int, after: Int) -> Bool {
