@@ -32,8 +32,8 @@ None.
 - Lengths are in inches. An estimate is rounded to the nearest hundredth before it's judged, with a
   half going up. A band includes its ends.
 - A number in a file has at most two decimals. A band's lengths have no upper limit.
-- A count, gauge or percentage beyond 10,000 is refused, and so is a round with more stitches than
-  that before, in or after its uncounted repeat. Repeats are written out in memory, so a few digits
+- A count, gauge or percentage beyond 10,000 is refused, and so is a round of more stitches than
+  that, with its uncounted repeat worked once. Repeats are written out in memory, so a few digits
   could otherwise ask for gigabytes.
 - A line ends with LF or CR LF. Any other line break, as pasted from a word processor, counts as a
   space. But a comment is refused if one would hide a line that isn't a comment.

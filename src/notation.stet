@@ -11,14 +11,22 @@ const word_bytes = ascii_set("abcdefghijklmnopqrstuvwxyz0123456789")
 // leaves for the rest of the round.
 type Piece = fixed(List<Stitch>) | repeat(stitches: List<Stitch>, leaves: Int?)
 
+fn Piece.size(self) -> Size {
+  match self {
+    :fixed(stitches) | :repeat(stitches, _) => stitches.size
+  }
+}
+
 // `text` is in lower case.
 pub fn read_round(text: Str) -> Round fails Mistake {
   whole = text.trim_suffix(".")
   if whole is "knit" | "purl" | "k" | "p" { return read_round("{whole} to end") }
 
-  var input = scan.new(whole), pieces = List<Piece>()
+  var input = scan.new(whole), pieces = List<Piece>(), size = 0
   while input.skip_to_token() is not none {
     piece = read_piece(edit input) catch TooDeep {} { fail mistake("the brackets go too deep") }
+    size += piece.size()
+    check_size(size)
     pieces.push(piece)
     skip_separator(edit input)
   }
@@ -33,8 +41,8 @@ fn assemble(pieces: [Piece]) -> Round {
   var stated_rest: Int? = none
   for piece in pieces {
     match piece {
-      :fixed(stitches) if repeat.is_empty() => add(edit opening, stitches)
-      :fixed(stitches) => add(edit closing, stitches)
+      :fixed(stitches) if repeat.is_empty() => opening.extend(stitches)
+      :fixed(stitches) => closing.extend(stitches)
       :repeat(stitches, leaves) => {
         if not repeat.is_empty() { fail mistake("only one repeat in a round can go uncounted") }
         if stitches.all(stitch => stitch.uses == 0) { fail mistake("the repeat would never end") }
@@ -166,11 +174,15 @@ fn repeated(stitches: [Stitch], times: Count) -> List<Stitch> {
 }
 
 fn add(edit stitches: List<Stitch>, more: [Stitch]) {
-  if stitches.size + more.size > max_count {
+  check_size(stitches.size + more.size)
+  stitches.extend(more)
+}
+
+// This is called as a round is written out, so that a long line can't fill the memory first.
+fn check_size(stitches: Int) {
+  if stitches > max_count {
     fail mistake("the round has more than {max_count.with_commas()} stitches")
   }
-
-  stitches.extend(more)
 }
 
 fn expected(what: Str, at: Scanner) -> Mistake {

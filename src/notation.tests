@@ -143,6 +143,8 @@ test "a short line can't fill the memory or the stack" {
 
 test "the limit on stitches is for the whole round" {
   expect written_out("k4000, *k4000*, k4000") == "the round has more than 10,000 stitches"
+  expect written_out("k4000, *k4000*, k2001") == "the round has more than 10,000 stitches"
+  expect read_round("k4000, *k4000*, k2000").work(10_000) == 10_000
 }
 
 // Reads a round with 32 MB of memory, and returns its complaint.

@@ -25,7 +25,7 @@ test "a hole is measured stretched, and may be just as wide as the limit" {
 }
 
 test "the widest hole that can be written doesn't overflow" {
-  pattern = hat(1, "rounds 1-2: yo 10000, *yo 9999, k1*, yo 10000")
+  pattern = hat(1, "round 1: k1, yo 9999\nround 2: yo 9999, k1")
   yarn = Yarn { ..worsted(), stitches_per_inch: 0.01, shrinkage: -10_000, stretch: 10_000 }
-  expect Policy { holes: :forbidden }.breaches(pattern, yarn) == [:hole(2, 30_601_979_900)]
+  expect Policy { holes: :forbidden }.breaches(pattern, yarn) == [:hole(2, 20_399_959_800)]
 }
