@@ -1,3 +1,4 @@
+import ./rounds { Round, Run, Stitch }
 import ./samples { hat, worsted }
 
 test "a trace of a forbidden fiber is found, and named once" {
@@ -28,4 +29,12 @@ test "the widest hole that can be written doesn't overflow" {
   pattern = hat(1, "round 1: k1, yo 9999\nround 2: yo 9999, k1")
   yarn = Yarn { ..worsted(), stitches_per_inch: 0.01, shrinkage: -10_000, stretch: 10_000 }
   expect Policy { holes: :forbidden }.breaches(pattern, yarn) == [:hole(2, 20_399_959_800)]
+}
+
+// The reader refuses a round that uses no stitches, but a caller can build one.
+test "a hole through many rounds that are built without text doesn't overflow" {
+  round = Round { opening: Run(List.filled(10_000, Stitch.yo)), repeat: Run([]), closing: Run([]) }
+  pattern = Pattern { cast_on: 1, rounds: List.filled(1000, Frozen.of(round)), finish: :gather }
+  yarn = Yarn { ..worsted(), stitches_per_inch: 0.01, shrinkage: -10_000, stretch: 10_000 }
+  expect Policy { holes: :forbidden }.breaches(pattern, yarn) == [:hole(1000, 10_201_000_000_000)]
 }
