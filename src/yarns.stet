@@ -74,10 +74,15 @@ pub fn Fabric.width(self, stitches: Count) -> Inches {
 }
 
 pub fn Fabric.stretched_width(self, stitches: Size) -> Inches {
+  // No hole is wider than the most rounds, each with the most stitches.
+  require stitches <= max_count * max_count
+
   claim estimates.exact_stretched_width(self, stitches).rounds_to(result.units)
 
-  scaled = stitches * (whole - @shrinkage.units) * (whole + @stretch.units)
-  Inches.units(scaled).div(@stitches_per_inch.units * whole, :half_up)
+  washed = stitches * (whole - @shrinkage.units)
+  units =
+    washed.mul_div(whole + @stretch.units, @stitches_per_inch.units * whole, :half_up) else never
+  Inches.units(units)
 }
 
 pub fn Fabric.height(self, rounds: Count) -> Inches {
