@@ -141,6 +141,10 @@ test "a short line can't fill the memory or the stack" {
   expect written_out("(".repeat(100_000)) == "the brackets go too deep"
 }
 
+fn nested(inner: Str, depth: Int) -> Text { "(".repeat(depth) + inner + ") x1".repeat(depth) }
+
+expect written_out(nested("k1", 100)) == "k"
+
 test "the limit on stitches is for the whole round" {
   expect written_out("k4000, *k4000*, k4000") == "the round has more than 10,000 stitches"
   expect written_out("k4000, *k4000*, k2001") == "the round has more than 10,000 stitches"
