@@ -145,6 +145,15 @@ fn nested(inner: Str, depth: Int) -> Text { "(".repeat(depth) + inner + ") x1".r
 
 expect written_out(nested("k1", 100)) == "k"
 
+test "brackets of either kind are refused just when they nest over 100 deep" {
+  depth = each(0..=103)
+  round = each(nested("k1", depth), nested("k1", depth).replace("(", "[").replace(")", "]"))
+  expect written_out(round) == if depth <= 100 { "k" } else { "the brackets go too deep" }
+
+  // A pair of stars counts as one of them.
+  expect written_out("*{round}*") == if depth < 100 { "*k*" } else { "the brackets go too deep" }
+}
+
 test "the limit on stitches is for the whole round" {
   expect written_out("k4000, *k4000*, k4000") == "the round has more than 10,000 stitches"
   expect written_out("k4000, *k4000*, k2001") == "the round has more than 10,000 stitches"
