@@ -37,7 +37,8 @@ None.
   could otherwise ask for gigabytes.
 - A line ends with LF or CR LF. Any other line break, as pasted from a word processor, counts as a
   space. But a comment is refused if one would hide a line that isn't a comment.
-- An uncounted repeat is worked at least once. Brackets nest at most 100 deep.
+- An uncounted repeat is worked at least once. Brackets nest at most 100 deep, and a pair of stars
+  counts as one of them.
 - In `rounds 3-7: repeat rounds 1-2`, the last turn may be cut short, but the first may not.
 - A bare `k` or `p` among other stitches is refused, since it might mean one stitch or all that are
   left.

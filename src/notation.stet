@@ -66,7 +66,8 @@ fn assemble(pieces: [Piece]) -> Round {
 }
 
 fn read_piece(edit input: Scanner) -> Piece fails Mistake | TooDeep {
-  max_depth 100  // Keeps a line of opening brackets from overflowing the stack.
+  // Keeps a line of opening brackets from overflowing the stack. That's 100, and a stitch in them.
+  max_depth 101
 
   if input.eat_token("*") {
     stitches = read_until(edit input, eat_repeat_end)
