@@ -72,3 +72,5 @@ test "a seam comes from the finish, or is listed" {
   expect pattern.has_seam(:flat) and not pattern.has_seam(:raised)
   expect read_pattern(plain + "decorations: none\nseams: raised").has_seam(:raised)
 }
+
+expect read_pattern(plain + "decorations: embroideries").decorations == [:embroidery]
