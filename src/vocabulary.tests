@@ -44,3 +44,9 @@ pub const trims: List<Text> = [
   "applique", "bead", "bell", "bow", "button", "ear", "embroidery", "flower", "pompom", "ribbon",
   "sequin", "tassel", "tie", "topknot",
 ]
+
+// In the same order.
+pub const plural_trims: List<Text> = [
+  "appliques", "beads", "bells", "bows", "buttons", "ears", "embroideries", "flowers", "pompoms",
+  "ribbons", "sequins", "tassels", "ties", "topknots",
+]

@@ -3,7 +3,7 @@ import ./forms { Mistake }
 import ./hospitals { Hospital }
 import ./policies { Policy }
 import ./samples { hat, worsted }
-import ./vocabulary { Material, groups, trims }
+import ./vocabulary { Material, groups, plural_trims, trims }
 
 fn rules(
   fibers: Str = "forbidden fibers: none",
@@ -74,9 +74,10 @@ test "a group stands for just its own fibers" {
   expect_fibers_refused("allowed fibers: {group}", material => material.group != group)
 }
 
-// The singular, the plural, and one with capitals and a hyphen.
+// The singular, that with an s, the real plural, and one with capitals and a hyphen.
 fn spellings(name: Str) -> List<Text> {
-  ["{name}", "{name}s", "{name[..2]}-{name[2..]}".upper_ascii()]
+  at = trims.find(name) else panic("it's a decoration")
+  ["{name}", "{name}s", plural_trims[at], "{name[..2]}-{name[2..]}".upper_ascii()]
 }
 
 test "a decoration is forbidden or allowed however either file spells it" {
