@@ -20,6 +20,8 @@ pub type Decoration =
 // Reads a name in the singular or the plural. An unknown one is a mistake, since it may be another
 // word for a forbidden decoration.
 pub fn read_decoration(name: Str) -> Decoration {
-  Decoration.from_name(name_key(name).trim_suffix("s"))
+  key = name_key(name)
+  if key == "embroideries" { return :embroidery }
+  Decoration.from_name(key.trim_suffix("s"))
     else read_choice(name, Decoration.all, decoration => "{decoration.name}")
 }
