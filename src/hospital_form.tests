@@ -73,3 +73,14 @@ test "a size has to make sense" {
   size = each("12-14 in around", "12-14 in around, 5-6 in tall, soft")
   expect complaint(form_with(size)).starts_with("line 1: expected a size such as")
 }
+
+test "no other unit is taken for inches, wherever a length is given" {
+  unit = each("", " mm", " cm", " ft", " sts")
+  text = each(
+    form_with("12-14{unit} around, 5-6 in tall"),
+    form_with("12-14 in around, 5-6{unit} tall"),
+    form_with("12-14 in around, 5-6 in tall, stretches to 15{unit}"),
+    form_with(holes: "holes: up to 5{unit}"),
+  )
+  expect complaint(text).ends_with("to end with 'in', for inches")
+}

@@ -62,6 +62,7 @@ const plain = "cast on: 8\nround 1: knit\nfinish: whip stitch\n"
 
 test "decorations are read however they're spelled, and have to be stated" {
   expect read_pattern(plain + "decorations: Pom-Poms, button").decorations == [:pompom, :button]
+  expect read_pattern(plain + "decorations: embroideries").decorations == [:embroidery]
   expect read_pattern(plain + "decorations: bobble") fails Mistake { line: some(4), .. }
   expect read_pattern(plain + "decorations: none, bow") fails Mistake { line: some(4), .. }
   expect read_pattern(plain) fails Mistake { message: "there's no 'decorations:' line", .. }
@@ -73,4 +74,7 @@ test "a seam comes from the finish, or is listed" {
   expect read_pattern(plain + "decorations: none\nseams: raised").has_seam(:raised)
 }
 
-expect read_pattern(plain + "decorations: embroideries").decorations == [:embroidery]
+test "no seam in a list is lost" (seams: List<Seam>) {
+  list = if seams.is_empty() { "none" } else { seams.map(seam => "{seam.name}").join(", ") }
+  expect read_pattern(plain + "decorations: none\nseams: {list}").other_seams == seams
+}

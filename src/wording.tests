@@ -51,3 +51,10 @@ test "a hat that's too short is told so, and how many rounds it takes" {
     "  No cast-on can mend its height. Make it 34 rounds in all, and check again.",
   ]
 }
+
+test "each size that a hat qualifies for is named" {
+  pattern = hat(64, "rounds 1-37: knit")
+  hospital = Hospital { bands: [newborn, Band { ..newborn, name: "small" }], policy: Policy {} }
+  expect describe_report(pattern, hospital.judge(pattern, worsted())).lines()[0]
+    == "This hat qualifies for: newborn, small."
+}
