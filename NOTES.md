@@ -1,7 +1,22 @@
 # Notes
 
 ## Open questions about the spec
-None.
+1. **Should a stem on top count toward the height?** It does, like every round. So a hat of 64
+   stitches that closes to 4 by round 16, and goes on as a cord to round 35, qualifies for newborn
+   at 5.12 in, though only about 2.3 in covers the head. A hat of the right depth with a cord for a
+   topknot is told that it's too tall. The alternative is to stop counting once the rounds are
+   narrower than some width, which you'd have to choose. A round of only slipped stitches counts
+   too, though it adds no height.
+2. **Should a ban cover a label that might mean the same fiber?** A ban on bamboo passes "rayon",
+   which may be made from it. One on superwash wool passes "merino", and one on rayon passes lyocell,
+   which is a kind of rayon. The alternative is to fail those too, and turn away some good yarn.
+3. **Should a hole depend on the cast-on?** It doesn't, so `*yo, k64, yo*` is held to have two
+   yarn-overs side by side, even on 64 stitches, where its repeat is worked once and they never meet.
+   Such a hat may be refused when `yo, k64, yo` isn't. The alternative is to judge each cast-on by
+   its own holes, and then to suggest a count that mends a hole.
+4. **Do other projects need to import the library?** Only modules in src/ can, since this folder is a
+   program, and `stet add` refuses it. The alternative is to make it a package, with the command in
+   a folder of its own.
 
 ## Rules that must always hold
 1. Each round uses exactly the stitches that the one before it left. If it can't, I'm told which
@@ -42,8 +57,11 @@ None.
 - In `rounds 3-7: repeat rounds 1-2`, the last turn may be cut short, but the first may not.
 - A bare `k` or `p` among other stitches is refused, since it might mean one stitch or all that are
   left.
+- A number after any other stitch repeats it, so `yo 2` is two yarn-overs, and `k2tog 8` is eight
+  decreases. A bare `sl` is one stitch.
 - A hole is a run of yarn-overs, and is as wide as that many stretched stitches. Each repeat is
-  assumed to be worked at least twice for this, so that the cast-on makes no difference.
+  assumed to be worked at least twice for this, so that the cast-on makes no difference. A gathered
+  top is taken to close fully, however many stitches it has.
 - A yarn's contents have to add up to 100%, and each fiber has to be named. "Other fibers" is
   refused.
 - A ban on wool covers only sheep's wool, including merino and superwash. A ban on `animal` fibers

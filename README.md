@@ -129,7 +129,8 @@ which fiber or decoration a single name stands for are only tested.
   its estimated measurements.
 - Rounding a length never lets a hat through by more than 0.005 in. Within that, one that qualifies is
   the right height, its brim isn't too loose, every round in its lowest third is wide enough and
-  stretches far enough, and no hole is too wide.
+  stretches far enough, and no hole is too wide. The height counts any narrow stem on top, so this
+  doesn't show that the hat is deep enough for a head.
 - A suggested cast-on is a whole number that works with every round and the finish, and the hat then
   qualifies for that size. If an allowed hat fits no size, each size that any cast-on up to 10,000
   would qualify it for gets the nearest such count, and a tie goes to the larger.
@@ -142,7 +143,7 @@ which fiber or decoration a single name stands for are only tested.
 - The tables: how many stitches each kind of stitch uses and makes, what each finish needs and leaves,
   and each fiber's names, group and figures. Every name is tried against every other. The figures
   haven't been checked against real yarn.
-- That a reader accepts all that it should.
+- That a reader accepts all that it should, and reads a round of any length in little memory.
 - The wording of reports, including which round is named as more than twice the cast-on.
 - The command.
 

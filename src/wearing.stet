@@ -7,7 +7,8 @@ import ./sizes { Band, measure }
 import ./yarns { Fabric }
 
 // Whether a hat with these stitch counts goes on a head of this size, and stays there. This is
-// about exact lengths, and lets them be out by no more than half of a hundredth of an inch.
+// about exact lengths, and lets them be out by no more than half of a hundredth of an inch. It asks
+// nothing of the width above the lowest third, so it doesn't say that the hat is deep enough.
 pub spec fn goes_on(counts: [Count], fabric: Fabric, band: Band) -> Bool {
   rounds = counts.size - 1
   rounds >= 1
