@@ -77,6 +77,7 @@ pub fn Fabric.stretched_width(self, stitches: Size) -> Inches {
   // No hole is wider than the most rounds, each with the most stitches.
   require stitches <= max_count * max_count
 
+  claim never panics
   claim estimates.exact_stretched_width(self, stitches).rounds_to(result.units)
 
   washed = stitches * (whole - @shrinkage.units)
