@@ -36,3 +36,15 @@ test "what's forbidden fails a hat that fits, one that doesn't and one that can'
 test "a ban on wool that's built without text covers superwash wool" {
   expect verdict(64, "100% superwash merino") == :refused([:fiber(:superwash_wool)])
 }
+
+test "a shallow hat doesn't qualify by its stem" {
+  pattern = hat(64, "rounds 1-12: knit\nrounds 13-16: *k2tog*\nrounds 17-35: knit")
+  report = hospital.judge(pattern, worsted())
+  expect report.verdict is :misfit(_)
+  expect report.measurements?.tall == 2.25
+}
+
+test "a good hat isn't too tall or too narrow for having a cord on top" {
+  pattern = hat(64, "rounds 1-34: knit\nrounds 35-38: *k2tog*\nrounds 39-{each(58, 120)}: knit")
+  expect hospital.judge(pattern, worsted()).verdict == :qualifies([small, newborn])
+}
