@@ -128,7 +128,7 @@ pub proof fn no_giant_qualifies(hospital: Hospital, pattern: Pattern, yarn: Yarn
   }
 }
 
-// Nobody is told to knit a hat whose lowest third won't go on, or whose rounds are too few or many.
+// Nobody is told to knit a hat whose lowest third won't go on, or that's too shallow or too deep.
 pub proof fn a_qualifying_hat_goes_on(hospital: Hospital, pattern: Pattern, yarn: Yarn) {
   claim if hospital.judge(pattern, yarn) returns report {
     if report.verdict is :qualifies(bands) {

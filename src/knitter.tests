@@ -113,6 +113,16 @@ fn Sketch.knit(self, cast_on: Int) -> Progress {
   progress
 }
 
+// She counts rounds until one has closed the hat. If she doesn't get to one, they all count.
+fn Sketch.depth(self, cast_on: Int) -> Int {
+  quarter = F64(cast_on) / 4.0
+  for round, count in @knit(cast_on).counts {
+    if F64(count) < quarter { return round }
+  }
+
+  @rounds().size
+}
+
 // These are in hundredths.
 pub type Gauge = Int where 150 <= it <= 1400
 pub type Portion = Int where 1 <= it <= 9999
@@ -177,7 +187,7 @@ fn Sketch.measure(self, cast_on: Int, ball: Ball) -> Measurements? {
   progress = @knit(cast_on)
   if progress.snag is not none { return none }
 
-  rounds = progress.counts.size - 1
+  rounds = @depth(cast_on)
   var fewest = cast_on
   for round, count in progress.counts {
     if count > 2 * cast_on { return none }
@@ -209,7 +219,7 @@ pub data NearSize {
 
 pub fn NearSize.band(self, name: Str, sketch: Sketch, cast_on: Int, ball: Ball) -> Band {
   stitches = max(cast_on - @fewer_stitches, 1)
-  rounds = max(sketch.rounds().size - @fewer_rounds, 1)
+  rounds = max(sketch.depth(cast_on) - @fewer_rounds, 1)
   nudge = Inches.units(@nudge)
   Band {
     name,
@@ -385,7 +395,7 @@ fn Sketch.remedy(self, cast_on: Int, ball: Ball, band: Band) -> Remedy? {
     return :cast_on(count)
   }
 
-  rounds = @rounds().size
+  rounds = @depth(cast_on)
   if is_within(ball.height(rounds), band.tall) { return none }
   :rounds(try nearest(rounds, count => is_within(ball.height(count), band.tall)))
 }

@@ -2,7 +2,7 @@
 import tasks
 import ./hospital_form { read_hospital }
 import ./hospitals { Report }
-import ./knitter { Ball, CastOn, Few, Holes, NearSize, Row, Rows, Rules, Sketch, Top, Ward }
+import ./knitter { Anchor, Ball, CastOn, Few, Holes, NearSize, Row, Rows, Rules, Sketch, Top, Ward }
 import ./pattern_form { read_pattern }
 import ./sizes { Band, Span }
 import ./wording { describe_report }
@@ -90,6 +90,34 @@ test "one row at any height gets her answer" (
 ) {
   sketch = Sketch { ..plain, lower: [row], crown: [] }
   expect_agreement(sketch, cast_on, ball, ward_near(sizes, sketch, cast_on, ball))
+}
+
+// Most patterns never close, so this one narrows to a ninth of its cast-on, or to just a quarter.
+// Its body is then a stem, and its crown may widen again, snag or have holes.
+test "a hat with any stem gets her answer" (
+  drawn: Sketch,
+  is_steep: Bool,
+  cast_on: CastOn,
+  ball: Ball,
+  sizes: NearSizes,
+  holes: Holes,
+) {
+  anchor: Anchor = if is_steep { :double_decrease } else { :decrease }
+  row = Row { opening: [], anchor, more: [], closing: [] }
+  sketch = Sketch { ..drawn, lower: [row, row] }
+  even = cast_on.round_up(anchor.takes * anchor.takes)
+  ward = Ward { ..ward_near(sizes, sketch, even, ball), rules: Rules { holes } }
+  expect_agreement(sketch, each(even, cast_on), ball, ward)
+}
+
+// Each row takes off 8 stitches, so it closes on a count below 32, and stays open on any other.
+test "a hat whose closing round depends on its cast-on gets her answer" {
+  ends: Few = [:double_decrease, :double_decrease]
+  row = Row { opening: ends, anchor: :knit, more: [], closing: ends }
+  sketch = Sketch { brim: 12, lower: [row, row, row], body: each(1, 20), crown: [] }
+  tall = each(Span { low: 2, high: 2.2 }, Span { low: 2.25, high: 5 })
+  ward = Ward { bands: [Band { name: "doll", around: Span { low: 4, high: 8 }, tall }] }
+  expect_agreement(sketch, each(27..=33), cotton, ward)
 }
 
 test "any rules get her answer" (

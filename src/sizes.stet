@@ -93,6 +93,16 @@ pub fn measure(pattern: Pattern, fabric: Fabric) -> Measurements? {
   }
 }
 
+// Two hats that are knitted alike until they have closed measure the same, whatever comes after.
+pub proof fn a_stem_changes_nothing(one: Pattern, other: Pattern, fabric: Fabric, closed: Count) {
+  require one.cast_on == other.cast_on, closed <= one.rounds.size, closed <= other.rounds.size
+  require every at in 0..closed { one.rounds[at] == other.rounds[at] }
+
+  claim if measure(one, fabric) is some(hat) and measure(other, fabric) is some(other_hat) {
+    if 4 * one.follow().counts[closed] < one.cast_on { hat == other_hat }
+  }
+}
+
 pub type Miss = too_narrow | too_wide | too_short | too_tall | too_stiff
 
 // Each way in which the hat is outside the band.

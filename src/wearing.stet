@@ -7,11 +7,24 @@ import ./sizes { Band, measure }
 import ./yarns { Fabric }
 
 // Whether a hat with these stitch counts goes on a head of this size, and stays there. This is
-// about exact lengths, and lets them be out by no more than half of a hundredth of an inch. It asks
-// nothing of the width above the lowest third, so it doesn't say that the hat is deep enough.
+// about exact lengths, and lets them be out by no more than half of a hundredth of an inch.
 pub spec fn goes_on(counts: [Count], fabric: Fabric, band: Band) -> Bool {
-  rounds = counts.size - 1
-  rounds >= 1
+  any rounds in 1..counts.size {
+    takes_in_a_head(counts, rounds) and suits(counts, rounds, fabric, band)
+  }
+}
+
+// Whether a head goes in just this many rounds deep. It can't pass a round that leaves fewer than a
+// quarter of the cast-on.
+spec fn takes_in_a_head(counts: [Count], rounds: Int) -> Bool {
+  1 <= rounds < counts.size
+    and (every at in 0..rounds { 4 * counts[at] >= counts[0] })
+    and (rounds == counts.size - 1 or 4 * counts[rounds] < counts[0])
+}
+
+// Whether that many rounds are the right height, and their lowest third is the right width.
+spec fn suits(counts: [Count], rounds: Int, fabric: Fabric, band: Band) -> Bool {
+  counts.size >= 1
     and exact_height(fabric, rounds).reaches(band.tall.low.units)
     and not exact_height(fabric, rounds).passes(band.tall.high.units)
     and not exact_width(fabric, counts[0]).passes(band.around.high.units)
