@@ -1,20 +1,14 @@
 # Notes
 
 ## Open questions about the spec
-1. **Should a stem on top count toward the height?** It does, like every round. So a hat of 64
-   stitches that closes to 4 by round 16, and goes on as a cord to round 35, qualifies for newborn
-   at 5.12 in, though only about 2.3 in covers the head. A hat of the right depth with a cord for a
-   topknot is told that it's too tall. The alternative is to stop counting once the rounds are
-   narrower than some width, which you'd have to choose. A round of only slipped stitches counts
-   too, though it adds no height.
-2. **Should a ban cover a label that might mean the same fiber?** A ban on bamboo passes "rayon",
+1. **Should a ban cover a label that might mean the same fiber?** A ban on bamboo passes "rayon",
    which may be made from it. One on superwash wool passes "merino", and one on rayon passes lyocell,
    which is a kind of rayon. The alternative is to fail those too, and turn away some good yarn.
-3. **Should a hole depend on the cast-on?** It doesn't, so `*yo, k64, yo*` is held to have two
+2. **Should a hole depend on the cast-on?** It doesn't, so `*yo, k64, yo*` is held to have two
    yarn-overs side by side, even on 64 stitches, where its repeat is worked once and they never meet.
    Such a hat may be refused when `yo, k64, yo` isn't. The alternative is to judge each cast-on by
    its own holes, and then to suggest a count that mends a hole.
-4. **Do other projects need to import the library?** Only modules in src/ can, since this folder is a
+3. **Do other projects need to import the library?** Only modules in src/ can, since this folder is a
    program, and `stet add` refuses it. The alternative is to make it a package, with the command in
    a folder of its own.
 
@@ -22,14 +16,17 @@
 1. Each round uses exactly the stitches that the one before it left. If it can't, I'm told which
    round, and my hat qualifies for no size.
 2. A forbidden fiber or decoration fails my hat whatever its size, however little of it there is and
-   however it's spelled. So does a hole or a seam that the hospital doesn't take.
+   however it's spelled. So does a hole or a seam that the hospital doesn't take. That goes for
+   the stem too.
 3. I'm told that my hat qualifies for a size exactly when it can be sized, and its washed and
    stretched measurements are within that size's band.
 4. A suggested stitch count is a whole number that works with every repeat and decrease. If I cast
    it on and change nothing else, my hat qualifies for that size.
-5. If a different stitch count is all that my hat needs, I'm given the nearest.
+5. If a different stitch count is all that my hat needs, I'm given the nearest, even if its height
+   is wrong on my present count.
 6. A line or a word that the program doesn't understand is never skipped or guessed at.
 7. A hat with a round of more than twice its cast-on can't be sized, and never qualifies for a size.
+8. If my hat can be measured, nothing that I knit after it has closed changes its measurements.
 
 ## Other rules that a user would notice
 - A hat that grows too much to be sized is told so after anything that's forbidden. If it can't be
@@ -43,7 +40,7 @@
   hundredth of a percent.
 - Both the cast-on edge and the narrowest round in the lowest third have to be within a band. That
   round is also the one that has to stretch. Above its brim, a hat may widen to twice its cast-on.
-- Height counts every round, including the crown's, with the brim unfolded.
+- Height includes the crown's rounds up to the one that closes the hat, with the brim unfolded.
 - Lengths are in inches. An estimate is rounded to the nearest hundredth before it's judged, with a
   half going up. A band includes its ends.
 - A number in a file has at most two decimals. A band's lengths have no upper limit.
@@ -74,5 +71,7 @@
 - Suggestions are made only if nothing is forbidden and no size qualifies. They're also made for a
   pattern that doesn't come out even, or that grows too much to be sized.
 - Of two counts that are equally near the pattern's, the larger is suggested.
-- If the height is wrong for a size, the nearest number of rounds is suggested in place of a
-  cast-on.
+- If no cast-on would fit a size and the rounds that count are the wrong height for it, the number
+  nearest to theirs that's the right height is suggested.
+- For a hat that can't be measured, that goes by the closing round if the knitting gets through it,
+  and otherwise by every round.

@@ -76,7 +76,21 @@ name that isn't known is refused, with a list of those that are.
   or `all`, and `animal`, `plant` and `synthetic` stand for groups of fibers.
 - `seams` is `none`, `flat` or `any`. `holes` is `none`, `up to` a width, or `any`.
 
-The measurements are estimates. NOTES.md says how they're made.
+## Where a hat closes
+A hat closes at the first round that leaves fewer than a quarter of its cast-on. Exactly a quarter is
+still open. The rounds that count are those up to and including that one, or all of them if it never
+closes. They give the height, and the lowest third is a third of them.
+
+Later rounds, such as a stem or a cord, change no measurement, even if they widen again. They're still
+checked for stitch counts, holes, the finish and the limit of twice the cast-on. A stem is only a
+decoration if the pattern lists it as one.
+
+Another cast-on may close at another round, so each is judged by where the hat closes on that count.
+
+## Limits
+- The measurements are estimates. NOTES.md says how they're made.
+- A stem of a quarter of the cast-on or more still counts toward the height, and so does a round of
+  slipped stitches. So such a hat may qualify and still be too shallow.
 
 ## The library
 Only src/main.stet touches files. From a module beside it:
@@ -120,22 +134,24 @@ which fiber or decoration a single name stands for are only tested.
   if each repeat is worked at least twice. It fails the hat exactly when holes are forbidden, or its
   stretched width is over the limit.
 - Each estimate is the nearest hundredth to what NOTES.md gives, for any gauge, blend or swatch. The
-  brim is the cast-on edge, and the height counts every round. The narrowest and stretched widths are
-  those of the round in the lowest third that has the fewest stitches.
+  brim is the cast-on edge, and the height is that of the rounds that count. The narrowest and
+  stretched widths are those of the round in their lowest third that has the fewest stitches.
+- Two hats that are knitted alike until they close, and can both be measured, measure the same.
 - More stitches or rounds never make a smaller estimate, and nor does stretching.
 - A hat with a round of more than twice its cast-on qualifies for no size. So no round of a hat that
   qualifies is estimated at over twice as far around as its size allows, plus 0.01 in for rounding.
 - Any other hat that can be knitted and breaks no rule qualifies for just those sizes whose bands hold
   its estimated measurements.
 - Rounding a length never lets a hat through by more than 0.005 in. Within that, one that qualifies is
-  the right height, its brim isn't too loose, every round in its lowest third is wide enough and
-  stretches far enough, and no hole is too wide. The height counts any narrow stem on top, so this
-  doesn't show that the hat is deep enough for a head.
+  the right height up to where it closes, its brim isn't too loose, every round in its lowest third is
+  wide enough and stretches far enough, and no hole is too wide, even in a stem. Above the lowest
+  third, this only shows that the rounds before the closing one keep a quarter of the cast-on.
 - A suggested cast-on is a whole number that works with every round and the finish, and the hat then
   qualifies for that size. If an allowed hat fits no size, each size that any cast-on up to 10,000
   would qualify it for gets the nearest such count, and a tie goes to the larger.
-- Other rounds are suggested only for a size that the hat is the wrong height for. If any number up to
-  10,000 gives the right height, the nearest is suggested. The hat may still miss in other ways.
+- Other rounds are suggested only for a size that no cast-on would fit, and that the rounds that count
+  are the wrong height for. If any number up to 10,000 gives the right height, the nearest to theirs
+  is suggested. The hat may still miss in other ways.
 
 ## What's only tested
 - The rest of reading the three files: sizes, numbers, rounds and their repeats, the finish and a

@@ -36,30 +36,32 @@ pub fn advise(pattern: Pattern, fabric: Fabric, band: Band) -> Remedy? {
   }
 
   // Other rounds are suggested only if the height is wrong, and they mend it.
+  spec is_wrong_height = not is_right_height(pattern.depth(), fabric, band)
   claim if result is some(:rounds(count)) {
-    is_right_height(count, fabric, band) and not is_right_height(pattern.rounds.size, fabric, band)
+    is_wrong_height and is_right_height(count, fabric, band)
   }
 
-  // If any number of rounds would mend it, the nearest is suggested.
+  // If no cast-on fits, and any number of rounds would mend the height, the nearest is suggested.
   claim every other: Count {
-    if is_right_height(other, fabric, band)
-        and not is_right_height(pattern.rounds.size, fabric, band) {
-      result is some(:rounds(count)) and is_preferred(count, other, pattern.rounds.size)
+    if is_wrong_height
+        and is_right_height(other, fabric, band)
+        and result is not some(:cast_on(_)) {
+      result is some(:rounds(count)) and is_preferred(count, other, pattern.depth())
     }
   }
 
-  if not band.tall.has(fabric.height(pattern.rounds.size)) {
-    return :rounds(try nearest(pattern.rounds.size, count => band.tall.has(fabric.height(count))))
-  }
-
-  // Testing the brim first saves following the pattern for most counts.
-  :cast_on(
-    try nearest(
-      pattern.cast_on,
-      count => band.around.has(fabric.width(count))
-        and fits(pattern.with_cast_on(count), fabric, band),
-    )
+  // Another cast-on may close at another round, so it can mend the height too. Testing the brim
+  // first saves following the pattern for most counts.
+  cast_on = nearest(
+    pattern.cast_on,
+    count => band.around.has(fabric.width(count))
+      and fits(pattern.with_cast_on(count), fabric, band),
   )
+  if cast_on is some(count) { return :cast_on(count) }
+
+  depth = pattern.follow().closing_round() else pattern.rounds.size
+  if band.tall.has(fabric.height(depth)) { return none }
+  :rounds(try nearest(depth, count => band.tall.has(fabric.height(count))))
 }
 
 // The accepted count that's nearest to `start`. A tie goes to the larger, since babies grow.

@@ -35,3 +35,9 @@ test "the wrong height takes other rounds, and not other stitches" {
   expect advise(hat(80, "round 1: knit"), worsted().fabric(), newborn) == :rounds(34)
   expect advise(hat(8, "rounds 1-3: *kfb*"), worsted().fabric(), newborn) == :rounds(34)
 }
+
+// On 64 stitches this leaves just a quarter, and stays open for 50 rounds.
+test "a cast-on on which the hat closes sooner can mend its height" {
+  crown = "round 36: *k2tog*\nrounds 37-38: (k2tog) 8 times, knit to end\nrounds 39-50: knit"
+  expect remedy(64, crown) == :cast_on(62)
+}

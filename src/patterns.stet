@@ -117,6 +117,21 @@ pub fn Progress.overgrown_round(self) -> Int? {
   @counts.find_where(count => count > 2 * @counts[0])
 }
 
+// The round that closes the hat, if the knitting gets through one. A head goes in no further.
+pub fn Progress.closing_round(self) -> Int? {
+  // It's the first to leave fewer than a quarter of the cast-on.
+  claim if result is some(round) {
+    1 <= round < @counts.size and 4 * @counts[round] < @counts[0]
+  }
+
+  claim every at in 0..(result else @counts.size) { 4 * @counts[at] >= @counts[0] }
+
+  @counts.find_where(count => 4 * count < @counts[0])
+}
+
+// How many rounds count toward the height. If none closes the hat, they all do.
+pub spec fn Pattern.depth(self) -> Count { @follow().closing_round() else @rounds.size }
+
 // Whether each count is what its round makes of the count before it.
 pub spec fn Pattern.gives(self, counts: [Count]) -> Bool {
   counts.size <= @rounds.size + 1

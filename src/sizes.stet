@@ -15,12 +15,11 @@ pub data Measurements {
   brim: Inches,       // Around the cast-on edge.
   narrowest: Inches,  // Around the narrowest round that has to go over the head.
   stretched: Inches,  // How far that round stretches.
-  tall: Inches,       // From the brim to the top, with the brim unfolded.
+  tall: Inches,       // From the brim to where it closes, with the brim unfolded.
 }
 
-// `counts` are a whole hat's, so they're the cast-on and then one for each round.
-pub spec fn is_fewest_in_lowest_third(counts: [Count], fewest: Int) -> Bool {
-  rounds = counts.size - 1
+// `counts` are the cast-on and then one for each round. The third is of the `rounds` that count.
+pub spec fn is_fewest_in_lowest_third(counts: [Count], rounds: Int, fewest: Int) -> Bool {
   (any at, count in counts { 3 * at <= rounds and count == fewest }) and every at, count in counts {
     if 3 * at <= rounds { fewest <= count }
   }
@@ -33,15 +32,15 @@ pub fn measure(pattern: Pattern, fabric: Fabric) -> Measurements? {
     == (pattern.follow().snag is not none
       or pattern.follow().counts.any(count => count > 2 * pattern.cast_on))
 
-  // The brim is the cast-on edge, and every round counts toward the height.
+  // The brim is the cast-on edge, and the height stops where the hat closes.
   claim if result is some(hat) {
-    hat.brim == fabric.width(pattern.cast_on) and hat.tall == fabric.height(pattern.rounds.size)
+    hat.brim == fabric.width(pattern.cast_on) and hat.tall == fabric.height(pattern.depth())
   }
 
   // The other two are of the round in the lowest third that has the fewest stitches.
   claim if result is some(hat) {
     any fewest in pattern.follow().counts {
-      is_fewest_in_lowest_third(pattern.follow().counts, fewest)
+      is_fewest_in_lowest_third(pattern.follow().counts, pattern.depth(), fewest)
         and hat.narrowest == fabric.width(fewest)
         and hat.stretched == fabric.stretched_width(fewest)
     }
@@ -50,7 +49,7 @@ pub fn measure(pattern: Pattern, fabric: Fabric) -> Measurements? {
   // No round in the lowest third is tighter than the knitter is told.
   claim if result is some(hat) {
     every at, count in pattern.follow().counts {
-      if 3 * at <= pattern.rounds.size {
+      if 3 * at <= pattern.depth() {
         hat.narrowest <= fabric.width(count) and hat.stretched <= fabric.stretched_width(count)
       }
     }
@@ -72,8 +71,10 @@ pub fn measure(pattern: Pattern, fabric: Fabric) -> Measurements? {
     width_at_most_doubles(fabric, pattern.cast_on, count)
   }
 
+  depth = progress.closing_round() else pattern.rounds.size
+
   // The lowest third has to go over the head. Above that, a hat may narrow as it likes.
-  fewest = progress.counts[..=pattern.rounds.size / 3].min() else panic("there's a cast-on")
+  fewest = progress.counts[..=depth / 3].min() else panic("there's a cast-on")
 
   // The fewest stitches make the least width, whether or not they're stretched.
   prove every count in progress.counts {
@@ -89,7 +90,7 @@ pub fn measure(pattern: Pattern, fabric: Fabric) -> Measurements? {
     brim: fabric.width(pattern.cast_on),
     narrowest: fabric.width(fewest),
     stretched: fabric.stretched_width(fewest),
-    tall: fabric.height(pattern.rounds.size),
+    tall: fabric.height(depth),
   }
 }
 
@@ -100,6 +101,31 @@ pub proof fn a_stem_changes_nothing(one: Pattern, other: Pattern, fabric: Fabric
 
   claim if measure(one, fabric) is some(hat) and measure(other, fabric) is some(other_hat) {
     if 4 * one.follow().counts[closed] < one.cast_on { hat == other_hat }
+  }
+
+  if measure(one, fabric) is none or measure(other, fabric) is none { return }
+  if 4 * one.follow().counts[closed] >= one.cast_on { return }
+
+  same_rounds_give_same_counts(one, other, one.follow().counts, other.follow().counts, closed)
+  prove one.depth() <= closed and other.depth() <= closed
+  prove one.depth() == other.depth()
+}
+
+proof fn same_rounds_give_same_counts(
+  one: Pattern,
+  other: Pattern,
+  counts: [Count],
+  other_counts: [Count],
+  rounds: Size,
+) {
+  require one.gives(counts), other.gives(other_counts)
+  require rounds < counts.size, rounds < other_counts.size, counts[0] == other_counts[0]
+  require every at in 0..rounds { one.rounds[at] == other.rounds[at] }
+
+  claim every at in 0..=rounds { counts[at] == other_counts[at] }
+
+  if rounds > 0 {
+    same_rounds_give_same_counts(one, other, counts, other_counts, rounds - 1)
   }
 }
 

@@ -50,14 +50,17 @@ pub proof fn what_is_taken_goes_on(pattern: Pattern, fabric: Fabric, band: Band)
   hat = measure(pattern, fabric) else return
   if not band.takes(hat) { return }
 
-  height = exact_height(fabric, pattern.rounds.size)
+  height = exact_height(fabric, pattern.depth())
   rounding_keeps_order(height, hat.tall.units, band.tall.low.units)
   rounding_keeps_order(exact_width(fabric, pattern.cast_on), hat.brim.units, band.around.high.units)
   prove every at, count in pattern.follow().counts {
-    if 3 * at <= pattern.rounds.size { goes_around(count, fabric, band) }
+    if 3 * at <= pattern.depth() { goes_around(count, fabric, band) }
   } by {
     what_measures_enough_goes_around(count, fabric, band)
   }
+
+  prove takes_in_a_head(pattern.follow().counts, pattern.depth())
+  prove suits(pattern.follow().counts, pattern.depth(), fabric, band)
 }
 
 proof fn what_measures_enough_goes_around(stitches: Count, fabric: Fabric, band: Band) {
