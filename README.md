@@ -86,6 +86,8 @@ checked for stitch counts, holes, the finish and the limit of twice the cast-on.
 decoration if the pattern lists it as one.
 
 Another cast-on may close at another round, so each is judged by where the hat closes on that count.
+If none fits and the height is wrong, the advice is "Make it close at round 34" when rounds follow the
+closing one, and otherwise "Make it 34 rounds in all".
 
 ## Limits
 - The measurements are estimates. NOTES.md says how they're made.

@@ -5,8 +5,9 @@ import ./sizes { Band, measure }
 import ./yarns { Fabric }
 
 pub type Remedy =
-  | cast_on(Count)  // Start with this many stitches, and change nothing else.
-  | rounds(Count)   // No cast-on can mend the height, which takes this many rounds in all.
+  | cast_on(Count)   // Start with this many stitches, and change nothing else.
+  | rounds(Count)    // No cast-on can mend the height, which takes this many rounds in all.
+  | close_at(Count)  // Likewise, but rounds follow the closing one. Close at this round instead.
 
 pub data Advice { band: Band, remedy: Remedy? }
 
@@ -37,7 +38,7 @@ pub fn advise(pattern: Pattern, fabric: Fabric, band: Band) -> Remedy? {
 
   // Other rounds are suggested only if the height is wrong, and they mend it.
   spec is_wrong_height = not is_right_height(pattern.depth(), fabric, band)
-  claim if result is some(:rounds(count)) {
+  claim if result is some(:rounds(count) | :close_at(count)) {
     is_wrong_height and is_right_height(count, fabric, band)
   }
 
@@ -46,9 +47,14 @@ pub fn advise(pattern: Pattern, fabric: Fabric, band: Band) -> Remedy? {
     if is_wrong_height
         and is_right_height(other, fabric, band)
         and result is not some(:cast_on(_)) {
-      result is some(:rounds(count)) and is_preferred(count, other, pattern.depth())
+      result is some(:rounds(count) | :close_at(count))
+        and is_preferred(count, other, pattern.depth())
     }
   }
+
+  // She's told to move the closing round just when others follow it.
+  claim if result is some(:rounds(_)) { pattern.depth() == pattern.rounds.size }
+  claim if result is some(:close_at(_)) { pattern.depth() < pattern.rounds.size }
 
   // Another cast-on may close at another round, so it can mend the height too. Testing the brim
   // first saves following the pattern for most counts.
@@ -61,7 +67,8 @@ pub fn advise(pattern: Pattern, fabric: Fabric, band: Band) -> Remedy? {
 
   depth = pattern.follow().closing_round() else pattern.rounds.size
   if band.tall.has(fabric.height(depth)) { return none }
-  :rounds(try nearest(depth, count => band.tall.has(fabric.height(count))))
+  rounds = try nearest(depth, count => band.tall.has(fabric.height(count)))
+  if depth < pattern.rounds.size { :close_at(rounds) } else { :rounds(rounds) }
 }
 
 // The accepted count that's nearest to `start`. A tie goes to the larger, since babies grow.

@@ -41,3 +41,19 @@ test "a cast-on on which the hat closes sooner can mend its height" {
   crown = "round 36: *k2tog*\nrounds 37-38: (k2tog) 8 times, knit to end\nrounds 39-50: knit"
   expect remedy(64, crown) == :cast_on(62)
 }
+
+test "the closing round is to be moved only if another round follows it" {
+  crown = "rounds 36-47: knit\nrounds 48-50: *k2tog*"
+  expect remedy(64, crown) == :rounds(40)
+  expect remedy(64, "{crown}\nround 51: knit") == :close_at(40)
+}
+
+test "a hat that can't be measured goes by its closing round, if the knitting gets through it" {
+  stem = "rounds 39-60: knit\nround 61: k1"
+  expect remedy(64, "rounds 36-38: *k2tog*\n{stem}") is none
+  expect remedy(60, "rounds 36-38: *k2tog*\n{stem}") == :rounds(40)
+
+  late = "rounds 36-47: knit\nrounds 48-50: *k2tog*"
+  expect remedy(64, "{late}\n{each("round 51: k1", "rounds 51-55: *kfb*")}") == :close_at(40)
+  expect remedy(72, late, "graft") == :rounds(40)
+}

@@ -397,7 +397,8 @@ fn Sketch.remedy(self, cast_on: Int, ball: Ball, band: Band) -> Remedy? {
 
   rounds = @depth(cast_on)
   if is_within(ball.height(rounds), band.tall) { return none }
-  :rounds(try nearest(rounds, count => is_within(ball.height(count), band.tall)))
+  better = try nearest(rounds, count => is_within(ball.height(count), band.tall))
+  if @rounds()[rounds..].is_empty() { :rounds(better) } else { :close_at(better) }
 }
 
 pub fn Sketch.report(self, cast_on: Int, ball: Ball, ward: Ward) -> Report {

@@ -66,6 +66,8 @@ fn describe_advice(advice: Advice, measurements: Measurements?) -> List<Text> {
   lines.push(match advice.remedy {
     some(:cast_on(count)) => "  Cast on {stitches(count)}, and it will fit."
     some(:rounds(count)) => "  No cast-on can mend its height. Make it {count.with_noun("round", "rounds")} in all, and check again."
+    some(:close_at(round)) =>
+      "  No cast-on can mend its height. Make it close at round {round}, and check again."
     none => "  No cast-on that works with this pattern would fit."
   })
 

@@ -58,3 +58,10 @@ test "each size that a hat qualifies for is named" {
   expect describe_report(pattern, hospital.judge(pattern, worsted())).lines()[0]
     == "This hat qualifies for: newborn, small."
 }
+
+test "a hat with a stem is told where to close" {
+  pattern = hat(64, "rounds 1-3: *k2tog*\nrounds 4-35: knit")
+  report = Hospital { bands: [newborn], policy: Policy {} }.judge(pattern, worsted())
+  expect describe_report(pattern, report).lines().last()
+    == "  No cast-on can mend its height. Make it close at round 34, and check again."
+}
