@@ -83,7 +83,9 @@ closes. They give the height, and the lowest third is a third of them.
 
 Later rounds, such as a stem or a cord, change no measurement, even if they widen again. They're still
 checked for stitch counts, holes, the finish and the limit of twice the cast-on. A stem is only a
-decoration if the pattern lists it as one.
+decoration if the pattern lists it as one. If there are any later rounds, this follows the measurements:
+
+    It closes at round 37, and what comes after adds no height.
 
 Another cast-on may close at another round, so each is judged by where the hat closes on that count.
 If none fits and the height is wrong, the advice is "Make it close at round 34" when rounds follow the

@@ -48,3 +48,10 @@ test "a good hat isn't too tall or too narrow for having a cord on top" {
   pattern = hat(64, "rounds 1-34: knit\nrounds 35-38: *k2tog*\nrounds 39-{each(58, 120)}: knit")
   expect hospital.judge(pattern, worsted()).verdict == :qualifies([small, newborn])
 }
+
+test "what's forbidden fails a hat that has a stem" {
+  strict = Hospital { ..hospital, policy: Policy { ..policy, forbidden_seams: [:flat] } }
+  lines = "rounds 1-34: knit\nrounds 35-38: *k2tog*\nrounds 39-58: knit"
+  report = strict.judge(hat(64, lines, "whip stitch", "pompom"), worsted("100% wool"))
+  expect report.verdict == :refused([:fiber(:wool), :decoration(:pompom), :seam(:flat)])
+}

@@ -133,15 +133,16 @@ fn top_down(ribbing: Str = "*k2, p2*", decorations: Str = "none") -> Text {
     """
 }
 
-// Runs a command on this pattern, with an acrylic yarn and a hospital that has just one size.
-fn expect_answer(pattern: Str, command: Str, exit_code: u8, stdout: Str) {
-  hospital = """
-    size newborn: 12-13.5 in around, 5-6.5 in tall
-    forbidden fibers: animal
-    forbidden decorations: pompom
-    seams: flat
-    holes: none
-    """
+const one_size = """
+  size newborn: 12-13.5 in around, 5-6.5 in tall
+  forbidden fibers: animal
+  forbidden decorations: pompom
+  seams: flat
+  holes: none
+  """
+
+// Runs a command on this pattern, with an acrylic yarn.
+fn expect_answer(pattern: Str, command: Str, exit_code: u8, stdout: Str, hospital: Str = one_size) {
   scenarios.run(main, autostart: false, () => {
     write_file("pattern", pattern)
     write_file("yarn", "contents: 100% acrylic\nstitches per inch: 5")
@@ -239,4 +240,128 @@ test "rounds follows a top-down hat like any other" with scenarios {
 
     """
   expect_answer(top_down(), "rounds pattern", 0, stdout)
+}
+
+const two_sizes = "size preemie: 9-11 in around, 4-5 in tall\n" + one_size
+const cord = "round 38: *k2tog*\nrounds 39-58: knit"
+
+// A newborn's hat that closes at round 37, and then goes on with `stem`.
+fn topped_with(stem: Str, decorations: Str = "none") -> Text {
+  """
+    cast on: 64
+    rounds 1-8: *k2, p2*
+    rounds 9-28: knit
+    round 29: *k6, k2tog*
+    round 30: knit
+    round 31: *k5, k2tog*
+    round 32: knit
+    round 33: *k4, k2tog*
+    round 34: *k3, k2tog*
+    round 35: *k2, k2tog*
+    round 36: *k1, k2tog*
+    round 37: *k2tog*
+    {stem}
+    finish: gather
+    decorations: {decorations}
+    """
+}
+
+test "a shallow hat with a stem is told where it closes, and where it should" with scenarios {
+  pattern = """
+    cast on: 64
+    rounds 1-12: knit
+    rounds 13-16: *k2tog*
+    rounds 17-35: knit
+    finish: gather
+    decorations: none
+    """
+  stdout = """
+    This hat qualifies for no size.
+    Washed, it's about 12.8 in around and 2.25 in tall, and stretches to 16 in.
+    It closes at round 15, and what comes after adds no height.
+
+    newborn: 12-13.5 in around, 5-6.5 in tall
+      The hat is too short.
+      No cast-on can mend its height. Make it close at round 34, and check again.
+
+    """
+  expect_answer(pattern, "check pattern yarn hospital", 1, stdout)
+}
+
+test "a cord adds no height, even if it's long and widens again" with scenarios {
+  stem = each(cord, "round 38: *k2tog*\nrounds 39-117: knit\nrounds 118-120: *kfb*")
+  stdout = """
+    This hat qualifies for: newborn.
+    Washed, it's about 12.8 in around and 5.55 in tall, and stretches to 16 in.
+    It closes at round 37, and what comes after adds no height.
+
+    """
+  expect_answer(topped_with(stem), "check pattern yarn hospital", 0, stdout)
+}
+
+test "each size's advice leaves the cord out" with scenarios {
+  stdout = """
+    This hat qualifies for no size.
+    Washed, it's about 16 in around and 5.55 in tall, and stretches to 20 in.
+    It closes at round 37, and what comes after adds no height.
+
+    preemie: 9-11 in around, 4-5 in tall
+      The hat is too wide and is too tall.
+      No cast-on can mend its height. Make it close at round 33, and check again.
+
+    newborn: 12-13.5 in around, 5-6.5 in tall
+      The hat is too wide.
+      Cast on 64 stitches, and it will fit.
+
+    """
+  expect_answer(topped_with(cord), "check pattern yarn hospital --cast-on 80", 1, stdout, two_sizes)
+}
+
+test "a hat that stays open at just a quarter is given a cast-on on which it closes"
+    with scenarios {
+  pattern = """
+    cast on: 64
+    rounds 1-32: knit
+    round 33: *k2tog*
+    rounds 34-35: (k2tog) 8 times, knit to end
+    rounds 36-50: knit
+    finish: gather
+    decorations: none
+    """
+  stdout = """
+    This hat qualifies for no size.
+    Washed, it's about 12.8 in around and 7.5 in tall, and stretches to 16 in.
+
+    newborn: 12-13.5 in around, 5-6.5 in tall
+      The hat is too tall.
+      Cast on 62 stitches, and it will fit.
+
+    """
+  expect_answer(pattern, "check pattern yarn hospital", 1, stdout)
+}
+
+test "a hole in the stem fails the hat" with scenarios {
+  stdout = """
+    This hat can't be accepted in any size.
+      Forbidden hole: about 0.25 in wide, in round 38
+    Washed, it's about 12.8 in around and 5.55 in tall, and stretches to 16 in.
+    It closes at round 37, and what comes after adds no height.
+
+    """
+  expect_answer(topped_with("round 38: *yo, k2tog*"), "check pattern yarn hospital", 1, stdout)
+}
+
+test "a hat that snags in its stem is advised by its closing round" with scenarios {
+  stdout = """
+    This hat qualifies for no size.
+    Round 38 starts with 9 stitches, but needs a multiple of 2.
+
+    preemie: 9-11 in around, 4-5 in tall
+      No cast-on can mend its height. Make it close at round 33, and check again.
+
+    newborn: 12-13.5 in around, 5-6.5 in tall
+      Cast on 64 stitches, and it will fit.
+
+    """
+  expect_answer(topped_with(cord), "check pattern yarn hospital --cast-on 72", 1, stdout, two_sizes)
 }

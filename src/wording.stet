@@ -25,7 +25,13 @@ pub fn describe_report(pattern: Pattern, report: Report) -> Text {
     lines.push(describe_overgrowth(round, report.progress.counts[round]))
   }
 
-  if report.measurements is some(hat) { lines.push(describe_measurements(hat)) }
+  if report.measurements is some(hat) {
+    lines.push(describe_measurements(hat))
+    if report.progress.closing_round() is some(round) and round < pattern.rounds.size {
+      lines.push("It closes at round {round}, and what comes after adds no height.")
+    }
+  }
+
   if report.verdict is :misfit(advice) {
     for each in advice { lines.append(describe_advice(each, report.measurements)) }
   }
