@@ -365,3 +365,14 @@ test "a hat that snags in its stem is advised by its closing round" with scenari
     """
   expect_answer(topped_with(cord), "check pattern yarn hospital --cast-on 72", 1, stdout, two_sizes)
 }
+
+test "appliqué is read with its accent, and reported without it" with scenarios {
+  hospital = one_size.replace("pompom", "appliqués")
+  stdout = """
+    This hat can't be accepted in any size.
+      Forbidden decoration: applique
+    Washed, it's about 12.8 in around and 5.55 in tall, and stretches to 16 in.
+
+    """
+  expect_answer(topped_with("", "Appliqué"), "check pattern yarn hospital", 1, stdout, hospital)
+}
