@@ -50,3 +50,9 @@ pub const plural_trims: List<Text> = [
   "appliques", "beads", "bells", "bows", "buttons", "ears", "embroideries", "flowers", "pompoms",
   "ribbons", "sequins", "tassels", "ties", "topknots",
 ]
+
+// Those that a dictionary spells with an accent.
+pub table accented(trim: Str) -> List<Text> {
+  "applique" => ["appliqué", "appliqués"]
+  else       => []
+}

@@ -1,9 +1,10 @@
 // The proofs leave out what each name stands for, so these try every name against every other.
+import unicode
 import ./forms { Mistake }
 import ./hospitals { Hospital }
 import ./policies { Policy }
 import ./samples { hat, worsted }
-import ./vocabulary { Material, groups, plural_trims, trims }
+import ./vocabulary { Material, accented, groups, plural_trims, trims }
 
 fn rules(
   fibers: Str = "forbidden fibers: none",
@@ -74,10 +75,18 @@ test "a group stands for just its own fibers" {
   expect_fibers_refused("allowed fibers: {group}", material => material.group != group)
 }
 
-// The singular, that with an s, the real plural, and one with capitals and a hyphen.
+// The singular, that with an s, the real plural, and one with capitals and a hyphen. An accent may
+// be on a capital, and may be typed as a character of its own.
 fn spellings(name: Str) -> List<Text> {
   at = trims.find(name) else panic("it's a decoration")
-  ["{name}", "{name}s", plural_trims[at], "{name[..2]}-{name[2..]}".upper_ascii()]
+  plain: List<Text> = [
+    "{name}",
+    "{name}s",
+    plural_trims[at],
+    "{name[..2]}-{name[2..]}".upper_ascii(),
+  ]
+  cased = accented(name) + accented(name).map(word => unicode.upper(word))
+  plain + cased + cased.map(word => unicode.nfd(word))
 }
 
 test "a decoration is forbidden or allowed however either file spells it" {
@@ -95,7 +104,7 @@ test "a decoration is forbidden or allowed however either file spells it" {
 
 test "a name that isn't known is refused, wherever it is in a list" {
   key = each("allowed", "forbidden")
-  odd = each("fur", "", "none", "all", "wool and silk", "bow and bell")
+  odd = each("fur", "", "none", "all", "wool and silk", "bow and bell", "appliquè", "béad")
   (fibers, decorations) = each(("{odd}, wool", "{odd}, bow"), ("wool, {odd}", "bow, {odd}"))
   expect read_hospital(rules(fibers: "{key} fibers: {fibers}")) fails Mistake { line: some(2), .. }
   expect read_hospital(rules(decorations: "{key} decorations: {decorations}")) fails Mistake {
