@@ -50,6 +50,7 @@ name that isn't known is refused, with a list of those that are.
 - The finish is `gather`, `graft`, `whip stitch` (a flat seam) or `three-needle bind-off` (a raised
   one). A graft and a three-needle bind-off need an even number of stitches.
 - `seams` is optional, and lists any other seams as `flat` or `raised`. `decorations` may be `none`.
+  Here and in a hospital's lists, `appliqué` is read as `applique`, which is how reports spell it.
 - A pattern doesn't say which way up it is, so a hat can't be sized if any round leaves more than
   twice its cast-on, as a top-down one does. It qualifies for no size, and `check` names the first
   such round in place of the measurements. Exactly twice is fine, as in a beret. A count is suggested

@@ -1,4 +1,5 @@
 // What can be added to a hat once it's knitted.
+import unicode
 import ./forms { name_key, read_choice }
 
 pub type Decoration =
@@ -22,6 +23,7 @@ pub type Decoration =
 pub fn read_decoration(name: Str) -> Decoration {
   key = name_key(name)
   if key == "embroideries" { return :embroidery }
+  if unicode.name_key(key) is "appliqué" | "appliqués" { return :applique }
   Decoration.from_name(key.trim_suffix("s"))
     else read_choice(name, Decoration.all, decoration => "{decoration.name}")
 }
