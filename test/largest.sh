@@ -35,3 +35,19 @@ code=0
 [ "$code" = 1 ]
 grep -q '^Round 10000 leaves 5,002 stitches, more than twice the cast-on' out
 grep -q 'Cast on 5,000 stitches' out
+
+# The height is wrong, but every count is still followed to its end, in case it closes sooner.
+sed 's/1000 in tall/500 in tall/' hospital > lower
+write_pattern 'knit' 'knit' > tall
+code=0
+"$PROGRAM" check tall yarn lower > out || code=$?
+[ "$code" = 1 ]
+grep -q 'Make it 5,000 rounds in all' out
+
+# All but three of these rounds are a stem.
+write_pattern 'knit' 'knit' | sed 's/^\(round [123]:\) knit/\1 *k2tog*/' > stemmed
+code=0
+"$PROGRAM" check stemmed yarn lower > out || code=$?
+[ "$code" = 1 ]
+grep -q '^It closes at round 3, ' out
+grep -q 'Make it close at round 5000, ' out
