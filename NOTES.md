@@ -1,16 +1,7 @@
 # Notes
 
 ## Open questions about the spec
-1. **Should a ban cover a label that might mean the same fiber?** A ban on bamboo passes "rayon",
-   which may be made from it. One on superwash wool passes "merino", and one on rayon passes lyocell,
-   which is a kind of rayon. The alternative is to fail those too, and turn away some good yarn.
-2. **Should a hole depend on the cast-on?** It doesn't, so `*yo, k64, yo*` is held to have two
-   yarn-overs side by side, even on 64 stitches, where its repeat is worked once and they never meet.
-   Such a hat may be refused when `yo, k64, yo` isn't. The alternative is to judge each cast-on by
-   its own holes, and then to suggest a count that mends a hole.
-3. **Do other projects need to import the library?** Only modules in src/ can, since this folder is a
-   program, and `stet add` refuses it. The alternative is to make it a package, with the command in
-   a folder of its own.
+None.
 
 ## Rules that must always hold
 1. Each round uses exactly the stitches that the one before it left. If it can't, I'm told which

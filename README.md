@@ -96,6 +96,11 @@ closing one, and otherwise "Make it 34 rounds in all".
 - The measurements are estimates. NOTES.md says how they're made.
 - A stem of a quarter of the cast-on or more still counts toward the height, and so does a round of
   slipped stitches. So such a hat may qualify and still be too shallow.
+- A ban goes by what the label names. One on bamboo passes "rayon", one on superwash wool passes
+  "merino", and one on rayon passes lyocell.
+- A hole doesn't depend on the cast-on, so each repeat is taken to be worked twice. `*yo, k64, yo*` is
+  held to have two yarn-overs side by side, even on 64 stitches, where they never meet.
+- The library stays in this project, beside its command. Other projects can't import it.
 
 ## The library
 Only src/main.stet touches files. From a module beside it:
