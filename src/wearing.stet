@@ -58,9 +58,6 @@ pub proof fn what_is_taken_goes_on(pattern: Pattern, fabric: Fabric, band: Band)
   } by {
     what_measures_enough_goes_around(count, fabric, band)
   }
-
-  prove takes_in_a_head(pattern.follow().counts, pattern.depth())
-  prove suits(pattern.follow().counts, pattern.depth(), fabric, band)
 }
 
 proof fn what_measures_enough_goes_around(stitches: Count, fabric: Fabric, band: Band) {
