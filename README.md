@@ -147,7 +147,8 @@ which fiber or decoration a single name stands for are only tested.
   brim is the cast-on edge, and the height is that of the rounds that count. The narrowest and
   stretched widths are those of the round in their lowest third that has the fewest stitches.
 - Two hats that are knitted alike until they close, and can both be measured, measure the same.
-- More stitches or rounds never make a smaller estimate, and nor does stretching.
+- More stitches never make a round narrower, and nor does stretching. More rounds that count never
+  make a hat shorter.
 - A hat with a round of more than twice its cast-on qualifies for no size. So no round of a hat that
   qualifies is estimated at over twice as far around as its size allows, plus 0.01 in for rounding.
 - Any other hat that can be knitted and breaks no rule qualifies for just those sizes whose bands hold
@@ -161,7 +162,8 @@ which fiber or decoration a single name stands for are only tested.
   would qualify it for gets the nearest such count, and a tie goes to the larger.
 - Other rounds are suggested only for a size that no cast-on would fit, and that the rounds that count
   are the wrong height for. If any number up to 10,000 gives the right height, the nearest to theirs
-  is suggested. The hat may still miss in other ways.
+  is suggested, as the round to close at just when rounds follow the closing one. The hat may still
+  miss in other ways.
 
 ## What's only tested
 - The rest of reading the three files: sizes, numbers, rounds and their repeats, the finish and a
@@ -170,7 +172,8 @@ which fiber or decoration a single name stands for are only tested.
   and each fiber's names, group and figures. Every name is tried against every other. The figures
   haven't been checked against real yarn.
 - That a reader accepts all that it should, and reads a round of any length in little memory.
-- The wording of reports, including which round is named as more than twice the cast-on.
+- The wording of reports, including which round is named as more than twice the cast-on, and when
+  they say where the hat closes.
 - The command.
 
 Generated patterns, yarns and hospitals are also given to the library as text, and its whole report is
