@@ -170,6 +170,19 @@ fn read_decoration_bans(form: Form) -> List<Decoration> {
     }
   }
 
+  // Without these two, the proof takes a long search.
+  prove every decoration: Decoration {
+    lists.forbidden.has(decoration)
+      == (form.value("forbidden decorations") is some(list)
+        and bans.lists(list, name => bans.names(name, decoration)))
+  }
+
+  prove every decoration: Decoration {
+    lists.allowed.has(decoration)
+      != (form.value("allowed decorations") is some(list)
+        and not bans.lists(list, name => bans.names(name, decoration)))
+  }
+
   lists.banned(Decoration.all)
 }
 
