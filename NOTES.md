@@ -18,6 +18,12 @@ None.
 6. A line or a word that the program doesn't understand is never skipped or guessed at.
 7. A hat with a round of more than twice its cast-on can't be sized, and never qualifies for a size.
 8. If my hat can be measured, nothing that I knit after it has closed changes its measurements.
+9. If I save a resized pattern and check it with the same yarn and hospital, it qualifies for that
+   size, with the measurements in its note.
+10. In a resized pattern, every round outside the body is knitted just as before, in the same order,
+    and the finish, seams and decorations are the same.
+11. If nothing is forbidden, and some cast-on and length of body would qualify, `resize` gives me a
+    pattern.
 
 ## Other rules that a user would notice
 - A hat that grows too much to be sized is told so after anything that's forbidden. If it can't be
@@ -66,3 +72,10 @@ None.
   nearest to theirs that's the right height is suggested.
 - For a hat that can't be measured, that goes by the closing round if the knitting gets through it,
   and otherwise by every round.
+- A body of just one turn isn't lengthened if yarn-overs would then meet between its turns, and make a
+  hole that the hospital doesn't take.
+- `resize` looks at SIZE before what's forbidden. Accented capitals, extra spaces and a long dash in
+  SIZE don't matter either. If two sizes differ only by an accented capital, it goes by that letter.
+- A resized pattern's note ends with LF or CR LF, as my first line does. A byte-order mark stays at
+  the very start, before the note.
+- A number that `resize` changes loses any leading zeros. One that it doesn't change keeps them.
