@@ -156,6 +156,11 @@ pub fn Form.required<T: Owned>(self, key: Str, reader: fn(Str) -> T fails Mistak
   @optional(key, reader) else fail mistake("there's no '{key}:' line")
 }
 
+// The number of the line that gives `key`.
+pub fn Form.line_of(self, key: Str) -> Int? {
+  @entries.first_where(entry => entry.label.is_empty() and entry.key == key)?.line
+}
+
 // The entries that have a label, in order.
 pub fn Form.labeled(self) -> List<Entry> { @entries.filter(entry => not entry.label.is_empty()) }
 

@@ -2,11 +2,12 @@
 import ./bans
 import ./decorations { Decoration, read_decoration }
 import ./forms {
-  Form, Mistake, mistake, range_ends, read_choice, read_count, read_list, says, tidy_lines,
+  Entry, Form, Mistake, mistake, range_ends, read_choice, read_count, read_list, says, tidy_lines,
 }
+import ./lines { Line, Range }
 import ./notation
 import ./patterns { Finish, Pattern, Seam }
-import ./rounds { Count, Round }
+import ./rounds { Round }
 
 pub spec fn is_listed(decoration: Decoration, list: Str) -> Bool {
   list != "none" and any item in list.split(',') { bans.names(item.trim(), decoration) }
@@ -22,7 +23,32 @@ pub fn read_pattern(text: Str) -> Pattern fails Mistake {
     }
   }
 
-  form = Form(text, ["cast on", "finish", "seams", "decorations"], labeled: ["round", "rounds"])
+  pattern_in(pattern_form(text))
+}
+
+// A pattern together with the text that it was read from. Its lines are numbered from 1.
+pub type Draft {
+  pub readonly text: Text,
+  pub readonly pattern: Pattern,
+  pub readonly cast_on_line: Int,
+  pub readonly lines: List<Line>,  // Those that give rounds.
+}
+
+pub fn read_draft(text: Str) -> Draft fails Mistake {
+  form = pattern_form(text)
+  Draft {
+    text,
+    pattern: pattern_in(form),
+    cast_on_line: form.line_of("cast on") else panic("a pattern has a cast-on"),
+    lines: form.labeled().map(entry => read_line(entry)),
+  }
+}
+
+fn pattern_form(text: Str) -> Form {
+  Form(text, ["cast on", "finish", "seams", "decorations"], labeled: ["round", "rounds"])
+}
+
+fn pattern_in(form: Form) -> Pattern {
   cast_on = form.required("cast on", read_count)
 
   var rounds = List<Frozen<Round>>()
@@ -41,9 +67,13 @@ pub fn read_pattern(text: Str) -> Pattern fails Mistake {
   }
 }
 
+fn read_line(entry: Entry) -> Line {
+  Line { number: entry.line, rounds: read_span(entry.label), repeats: read_repeat(entry.value) }
+}
+
 // Returns one Round for each of `numbers`, which have to come straight after `earlier`.
 fn read_rounds(numbers: Str, text: Str, earlier: [Frozen<Round>]) -> List<Frozen<Round>> {
-  (first, last) = read_span(numbers)
+  Range { first, last } = read_span(numbers)
   if first != earlier.size + 1 { fail mistake("round {earlier.size + 1} should come next") }
 
   cycle = read_cycle(text, earlier)
@@ -57,19 +87,22 @@ fn read_rounds(numbers: Str, text: Str, earlier: [Frozen<Round>]) -> List<Frozen
 
 // Reads the rounds that a line works in turn: a new one, or those that `repeat rounds 3-4` names.
 fn read_cycle(text: Str, earlier: [Frozen<Round>]) -> List<Frozen<Round>> {
-  numbers = (text.strip_prefix("repeat rounds ") else text.strip_prefix("repeat round "))
-    else return [Frozen.of(notation.read_round(text))]
-  (first, last) = read_span(numbers.trim_suffix("."))
+  Range { first, last } = read_repeat(text) else return [Frozen.of(notation.read_round(text))]
   if last > earlier.size { fail mistake("round {last} hasn't been knitted yet") }
   copy earlier[first - 1..last]
 }
 
-fn read_span(text: Str) -> (Count, Count) {
+fn read_repeat(text: Str) -> Range? {
+  numbers = try (text.strip_prefix("repeat rounds ") else text.strip_prefix("repeat round "))
+  read_span(numbers.trim_suffix("."))
+}
+
+fn read_span(text: Str) -> Range {
   (low, high) = range_ends(text)
   first = read_count(low)
   last = read_count(high)
   if first > last { fail mistake("'{text}' runs backward") }
-  (first, last)
+  Range { first, last }
 }
 
 fn read_decorations(text: Str) -> List<Decoration> {

@@ -78,3 +78,30 @@ test "no seam in a list is lost" (seams: List<Seam>) {
   list = if seams.is_empty() { "none" } else { seams.map(seam => "{seam.name}").join(", ") }
   expect read_pattern(plain + "decorations: none\nseams: {list}").other_seams == seams
 }
+
+test "a draft knows which line gives the cast-on, and which gives each round" {
+  text = """
+    # A hat
+    Rounds 1–2: knit
+    cast on: 8
+
+    rounds 3-7: Repeat rounds 1 - 2.
+    round 8: repeat round 4
+    finish: gather
+    decorations: none
+    """
+  draft = read_draft(text)
+  expect draft.text == text and draft.pattern == read_pattern(text) and draft.cast_on_line == 3
+  expect draft.lines == [
+    Line { number: 2, rounds: Range { first: 1, last: 2 } },
+    Line { number: 5, rounds: Range { first: 3, last: 7 }, repeats: Range { first: 1, last: 2 } },
+    Line { number: 6, rounds: Range { first: 8, last: 8 }, repeats: Range { first: 4, last: 4 } },
+  ]
+}
+
+test "a draft is refused for the same mistake as a pattern" {
+  expect read_draft("cast on: 8\nrounds 1-2: knit\nround 3: repeat rounds 1-2") fails Mistake {
+    message: "there isn't room to repeat 2 rounds",
+    line: some(3),
+  }
+}
