@@ -72,7 +72,7 @@ pub fn advise(pattern: Pattern, fabric: Fabric, band: Band) -> Remedy? {
 }
 
 // The accepted count that's nearest to `start`. A tie goes to the larger, since babies grow.
-fn nearest(start: Count, accepts: pure fn(Count) -> Bool) -> Count? {
+pub fn nearest(start: Count, accepts: pure fn(Count) -> Bool) -> Count? {
   claim if result is some(count) { accepts(count) }
   claim every other: Count {
     if accepts(other) { result is some(count) and is_preferred(count, other, start) }

@@ -44,6 +44,11 @@ pub fn Body.can_gain(self, pattern: Pattern, gain: Int) -> Bool {
   max(2, @turn) - @size() <= gain <= max_count - pattern.rounds.size and gain % @turn == 0
 }
 
+// The new number of a round that's outside the body, or is its first or last.
+pub fn Body.renumber(self, round: Int, gain: Int) -> Int {
+  if round >= @last { round + gain } else { round }
+}
+
 pub fn with_gain(pattern: Pattern, body: Body, gain: Int) -> Pattern {
   require body.last <= pattern.rounds.size, body.can_gain(pattern, gain)
 

@@ -89,7 +89,7 @@ fn Policy.ruled_out_in(self, yarn: Yarn) -> List<Fiber> {
   Fiber.all.filter(fiber => @rules_out(fiber) and yarn.contents.any(share => share.fiber == fiber))
 }
 
-fn HoleRule.allows(self, width: Inches) -> Bool {
+pub fn HoleRule.allows(self, width: Inches) -> Bool {
   match self {
     :forbidden => false
     :up_to(widest) => width <= widest
