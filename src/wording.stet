@@ -52,7 +52,7 @@ fn describe_overgrowth(round: Int, left: Int) -> Text {
   "Round {round} leaves {stitches(left)}, more than twice the cast-on. Only a hat knitted from the brim up can be sized."
 }
 
-fn describe_measurements(hat: Measurements) -> Text {
+pub fn describe_measurements(hat: Measurements) -> Text {
   around = span(Span { low: hat.narrowest, high: hat.brim })
   tall = number(hat.tall)
   "Washed, it's about {around} in around and {tall} in tall, and stretches to {number(hat.stretched)} in."
@@ -88,7 +88,7 @@ table describe_miss(miss: Miss) -> Str {
   :too_stiff  => "doesn't stretch far enough"
 }
 
-fn name_of(band: Band) -> Text { printf.replace_control_chars(band.name) }
+pub fn name_of(band: Band) -> Text { printf.replace_control_chars(band.name) }
 fn number(length: Inches) -> Text { length.text().without_trailing_zeros() }
 
 fn span(lengths: Span) -> Text {

@@ -1,0 +1,40 @@
+import ./hospital_form { read_hospital }
+import ./pattern_form { read_draft }
+import ./samples { worsted }
+
+const hospital_text = """
+  size Newborn: 12-14 in around, 5-6 in tall
+  forbidden fibers: wool
+  forbidden decorations: pompom
+  seams: none
+  holes: none
+  """
+
+const short = "cast on: 40\nrounds 1-9: knit\nround 10: *k2tog*\nfinish: gather\ndecorations: none"
+
+fn resize_short(yarn: Yarn, only: Count? = none) -> Resizing {
+  hospital = read_hospital(hospital_text)
+  resize(read_draft(short), yarn, hospital, hospital.bands[0], only)
+}
+
+test "a resized pattern comes with its measurements, which are also in its note" {
+  text = """
+    # Resized for Newborn. Washed, it's about 12 in around and 5.55 in tall, and stretches to 15 in.
+    cast on: 60
+    rounds 1-36: knit
+    round 37: *k2tog*
+    finish: gather
+    decorations: none
+    """
+  hat = Measurements { brim: 12, narrowest: 12, stretched: 15, tall: 5.55 }
+  expect resize_short(worsted()) == :resized(text, hat)
+}
+
+expect resize_short(worsted(), only: 61) == :impossible
+
+test "what's forbidden is reported as it's judged, on the cast-on that was asked for" {
+  wool = worsted("100% wool")
+  only: Count? = each(none, some(61))
+  pattern = read_pattern(short).with_cast_on(only else 40)
+  expect resize_short(wool, only) == :refused(read_hospital(hospital_text).judge(pattern, wool))
+}
