@@ -1,8 +1,8 @@
 # Baby Hat Pattern Check
 
 Judges a knitting pattern and a yarn against a hospital's hat requirements, before any knitting
-begins. It reports the sizes that qualify, or a starting stitch count that would fit. It's a library,
-with a small command, `hatcheck`, that drives it.
+begins. It reports the sizes that qualify, or a starting stitch count that would fit, and it can
+resize the pattern. It's a library, with a small command, `hatcheck`, that drives it.
 
     stet build -o tmp/hatcheck
     cd examples
@@ -21,9 +21,18 @@ with a small command, `hatcheck`, that drives it.
     newborn: 12-13.5 in around, 5-6.5 in tall, stretches to 14.5 in
       Cast on 64 stitches, and it will fit.
 
+    $ ../tmp/hatcheck resize pattern.txt yarn.txt hospital.txt preemie
+    # Resized for preemie. Washed, it's about 10.92 in around and 4.53 in tall, and stretches to 13.1 in.
+    # A plain newborn hat with a ribbed brim
+    cast on: 56
+    rounds 1-8: *k2, p2; repeat from * to end
+    rounds 9-22: knit
+    round 23: *k6, k2tog*
+    ...
+
 `hatcheck rounds PATTERN` lists the stitches that each round leaves. `--cast-on N` tries another
-starting count with either command. The exit code is 0 if the hat qualifies (or for `rounds`, can be
-knitted), 1 if not, 2 for input that can't be read, and 3 if the output was lost.
+starting count with any command. The exit code is 0 if the hat qualifies (or can be knitted, for
+`rounds`, or is resized), 1 if not, 2 for input that can't be read, and 3 if the output was lost.
 
 ## The three files
 Each has `name: value` lines. Capitals don't matter, and a line that begins with `#` is a comment. A
@@ -92,7 +101,31 @@ Another cast-on may close at another round, so each is judged by where the hat c
 If none fits and the height is wrong, the advice is "Make it close at round 34" when rounds follow the
 closing one, and otherwise "Make it 34 rounds in all".
 
+## Resizing
+`hatcheck resize PATTERN YARN HOSPITAL SIZE` prints your pattern for one of the hospital's sizes, whose
+capitals don't matter. It writes no file. Only the cast-on and the length of the **body** may change.
+On each cast-on, the body is the line with the most rounds (the later, on a tie) among those that:
+- have two or more rounds, all before the closing round, if there is one;
+- leave the stitch count unchanged in every round; and
+- have no round that a later line repeats.
+
+If there's no such line, only the cast-on may change. The body keeps at least two rounds. One such as
+`repeat rounds 7-10` gains or loses whole turns, and keeps at least one. The pattern stays within
+10,000 rounds.
+
+1. If any cast-on qualifies with the rounds as they are, you get the one nearest the pattern's.
+2. Otherwise you get the nearest on which some length of body qualifies, and the length whose reported
+   height is nearest the middle of the band.
+
+Ties go to the larger count and the longer body. With `--cast-on N`, only N is tried.
+
+A note of the new measurements comes first, in place of a first line that begins `# Resized for `. Then
+comes your file, with the new cast-on and its rounds renumbered. All else stays as you typed it, so a
+comment may still name an old round. If anything is forbidden, you get just what `check` prints, and if
+nothing would qualify, "This pattern can't be resized for preemie."
+
 ## Limits
+- The body is picked by that rule alone, so it may be the ribbing. The crown is never redesigned.
 - The measurements are estimates. NOTES.md says how they're made.
 - A stem of a quarter of the cast-on or more still counts toward the height, and so does a round of
   slipped stitches. So such a hat may qualify and still be too shallow.
@@ -120,6 +153,10 @@ A reader fails with a `Mistake`, which has a message and a line number. The verd
 `:refused(breaches)`, `:qualifies(bands)` or `:misfit(advice)`. A `Pattern`, a `Yarn` and a `Hospital`
 are plain data, so they can also be built without any text. A hospital's `Policy` has `allowed_fibers`
 and `forbidden_fibers`, which cover the kinds of wool and viscose just as the written lists do.
+
+To resize, call `resize(read_draft(text), yarn, hospital, read_size("preemie", hospital))`, from
+src/resizing.stet. A `Draft` is a pattern together with its text. The answer is `:resized(text, hat)`,
+`:refused(report)` or `:impossible`, and `only: 80` tries just that cast-on.
 
 ## What's proved
 These hold whenever the library gives an answer.

@@ -115,7 +115,7 @@ fn hides_a_line(comment: Str) -> Bool {
 }
 
 // Text that's pasted from a document often has odd spaces and dashes.
-fn tidy(line: Str) -> Text { unicode.words(line).join(" ").replace("–", "-") }
+pub fn tidy(line: Str) -> Text { unicode.words(line).join(" ").replace("–", "-") }
 
 fn read_entry(line: Int, text: Str, keys: [Str], labeled: [Str]) -> Entry {
   claim if succeeds {

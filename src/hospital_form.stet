@@ -1,8 +1,9 @@
 // Reads a hospital's requirements from their text. README.md describes the format.
+import unicode
 import ./bans
 import ./decorations { Decoration, read_decoration }
 import ./fibers { Fiber, Origin, read_fiber, read_main_name }
-import ./forms { Form, Mistake, mistake, name_key, range_ends, read_list, says, tidy_lines }
+import ./forms { Form, Mistake, mistake, name_key, range_ends, read_list, says, tidy, tidy_lines }
 import ./hospitals { Hospital }
 import ./patterns { Seam }
 import ./policies { HoleRule, Policy }
@@ -68,6 +69,19 @@ fn read_bands(form: Form) -> List<Band> {
 
   if bands.is_empty() { fail mistake("there's no 'size ...:' line") }
   bands
+}
+
+// Finds the size that a knitter names. Two sizes may differ by just an accented capital, so one
+// that has her accented letters comes first.
+pub fn read_size(text: Str, hospital: Hospital) -> Band fails Mistake {
+  name = tidy(text)
+  bands = hospital.bands
+  found = bands.first_where(band => band.name.equals_no_case_ascii(name))
+    else bands.first_where(band => unicode.name_key(band.name) == unicode.name_key(name))
+  if found is some(band) { return band }
+
+  names = bands.map(band => band.name).join(", ")
+  fail mistake("'{text}' isn't one of the hospital's sizes: {names}")
 }
 
 fn read_band(name: Str, text: Str) -> Band {

@@ -84,3 +84,25 @@ test "no other unit is taken for inches, wherever a length is given" {
   )
   expect complaint(text).ends_with("to end with 'in', for inches")
 }
+
+fn size_named(name: Str) -> Text {
+  others = ["0–3  Months", "Bébé", "Été", "éTé"].map(
+    other => "\nsize {other}: 9-11 in around, 4-5 in tall"
+  )
+  read_size(name, read_hospital(form_with() + others.join(""))).name
+}
+
+test size_named {
+  "NewBorn"     => "newborn"
+  "0-3 months"  => "0-3 Months"
+  "0–3  Months" => "0-3 Months"
+  "BÉBÉ"        => "Bébé"
+  "Été"         => "Été"
+  "été"         => "éTé"
+}
+
+test "any other size is refused, with a list of the hospital's" {
+  name = each("", "new", "bebe")
+  message = "'{name}' isn't one of the hospital's sizes: newborn, 0-3 Months, Bébé, Été, éTé"
+  expect (size_named(name) catch e { e.message }) == message
+}

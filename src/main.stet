@@ -3,9 +3,10 @@ import cli
 import io
 import system
 import ./forms { Mistake }
-import ./hospital_form { read_hospital }
-import ./pattern_form { read_pattern }
+import ./hospital_form { read_hospital, read_size }
+import ./pattern_form { read_draft, read_pattern }
 import ./patterns { Pattern }
+import ./resizing { resize }
 import ./rounds { Count }
 import ./wording
 import ./yarn_form { read_yarn }
@@ -19,6 +20,8 @@ data Options {
 type Command =
   | check(pattern: cli.File, yarn: cli.File, hospital: cli.File)  // say which sizes qualify
   | rounds(pattern: cli.File)  // list the stitches that each round leaves
+  // print the pattern, resized for one of the hospital's sizes
+  | resize(pattern: cli.File, yarn: cli.File, hospital: cli.File, size: Text)
 
 Options is cli.Cli { command as "COMMAND" }
 
@@ -52,6 +55,20 @@ fn run(options: Options) -> Answer {
       pattern = load_pattern(pattern_file, options.cast_on)
       progress = pattern.follow()
       Answer { text: wording.describe_progress(pattern, progress), is_good: progress.snag is none }
+    }
+    :resize(pattern_file, yarn_file, hospital_file, size) => {
+      draft = load(pattern_file, read_draft)
+      yarn = load(yarn_file, read_yarn)
+      hospital = load(hospital_file, read_hospital)
+      band = read_size(size, hospital) catch e { fail BadInput { message: e.message } }
+      resizing = resize(draft, yarn, hospital, band, options.cast_on)
+      text = match resizing {
+        :resized(resized, _) => resized
+        :refused(report) => wording.describe_report(draft.pattern, report)
+        :impossible => wording.describe_impossible(band)
+      }
+
+      Answer { text, is_good: resizing is :resized(_, _) }
     }
   }
 }

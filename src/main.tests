@@ -1,5 +1,5 @@
 // These tests run the real main on a simulated machine that holds the files in examples/.
-import server/scenarios { CommandResult, run_command, write_file }
+import server/scenarios { CommandResult, read_file, run_command, write_file }
 
 const example_pattern: [u8] = embed "../examples/pattern.txt"
 const example_yarn: [u8] = embed "../examples/yarn.txt"
@@ -375,4 +375,169 @@ test "appliqué is read with its accent, and reported without it" with scenarios
 
     """
   expect_answer(topped_with("", "Appliqué"), "check pattern yarn hospital", 1, stdout, hospital)
+}
+
+// Resizes a pattern for a size of the example hospital. If that works, the new pattern has to
+// qualify, with the measurements in its note.
+fn expect_resizing(pattern: Str, yarn: Str, size: Str, exit_code: u8, stdout: Str) {
+  with_examples(() => {
+    write_file("pattern", pattern)
+    write_file("yarn", yarn)
+    expect run_command("resize pattern yarn hospital {size}") == CommandResult { exit_code, stdout }
+    expect read_file("pattern") is some(kept) and kept == pattern
+    if exit_code != 0 { return }
+
+    (name, some(measurements)) =
+      stdout.lines()[0].trim_prefix("# Resized for ").cut_text(". ") else panic("there's a note")
+    write_file("saved", stdout)
+    checked = run_command("check saved yarn hospital").stdout
+    expect checked.starts_with("This hat qualifies for: {name}.\n{measurements}\n")
+  })
+}
+
+// The example pattern, with a body that ends at round `end`.
+fn plain_hat(cast_on: Int = 64, end: Int = 28) -> Text {
+  """
+    # A plain newborn hat with a ribbed brim
+    cast on: {cast_on}
+    rounds 1-8: *k2, p2; repeat from * to end
+    rounds 9-{end}: knit
+    round {end + 1}: *k6, k2tog*
+    round {end + 2}: knit
+    round {end + 3}: *k5, k2tog*
+    round {end + 4}: knit
+    round {end + 5}: *k4, k2tog*
+    round {end + 6}: *k3, k2tog*
+    round {end + 7}: *k2, k2tog*
+    round {end + 8}: *k1, k2tog*
+    round {end + 9}: *k2tog*
+    finish: gather
+    decorations: none
+
+    """
+}
+
+const blend = "contents: 50% cotton, 50% acrylic\nstitches per inch: 5\n"
+
+test "resize makes a hat smaller" with scenarios {
+  note = "# Resized for preemie. Washed, it's about 10.92 in around and 4.53 in tall, and stretches to 13.1 in.\n"
+  expect_resizing(plain_hat(), blend, "preemie", 0, note + plain_hat(56, 22))
+}
+
+test "resize gives a finer yarn more stitches and more rounds" with scenarios {
+  fine = "contents: 100% acrylic\nstitches per inch: 7.5\n"
+  note = "# Resized for newborn. Washed, it's about 12.8 in around and 5.8 in tall, and stretches to 16 in.\n"
+  expect_resizing(plain_hat(), fine, "newborn", 0, note + plain_hat(96, 49))
+}
+
+test "resize keeps the rounds if it can, and replaces an earlier note" with scenarios {
+  earlier = "# Resized for preemie. Washed, it's about 10 in around and 4.5 in tall, and stretches to 12.5 in.\n"
+  note = "# Resized for newborn. Washed, it's about 12.48 in around and 5.41 in tall, and stretches to 14.98 in.\n"
+  expect_resizing(earlier + plain_hat(60), blend, "newborn", 0, note + plain_hat())
+}
+
+test "resize takes whole turns from a repeat, and leaves all else as it was typed" with scenarios {
+  pattern = """
+    Cast On: 64
+    Rounds 1-6: *K1, P1*
+    Round 7: *K2, P2*
+    Round 8: Knit
+    Round 9: *P2, K2*
+    Round 10: Knit
+    Rounds 11-28:  Repeat rounds 7-10
+
+    # The crown starts at round 29
+    Round 29: *K6, K2tog*
+    Round 30: Purl
+    Round 31: *K5, K2tog*
+    Round 32: Repeat round 30
+    Round 33: *K4, K2tog*
+    Round 34: Repeat round 8
+    Round 35: *K3, K2tog*
+    Rounds 36-37: *K2tog*
+    Rounds 38-60: Knit
+    Finish: gather
+    Decorations: topknot
+
+    """
+  stdout = """
+    # Resized for preemie. Washed, it's about 10.18 in around and 4.71 in tall, and stretches to 12.73 in.
+    Cast On: 56
+    Rounds 1-6: *K1, P1*
+    Round 7: *K2, P2*
+    Round 8: Knit
+    Round 9: *P2, K2*
+    Round 10: Knit
+    Rounds 11-24:  Repeat rounds 7-10
+
+    # The crown starts at round 29
+    Round 25: *K6, K2tog*
+    Round 26: Purl
+    Round 27: *K5, K2tog*
+    Round 28: Repeat round 26
+    Round 29: *K4, K2tog*
+    Round 30: Repeat round 8
+    Round 31: *K3, K2tog*
+    Rounds 32-33: *K2tog*
+    Rounds 34-56: Knit
+    Finish: gather
+    Decorations: topknot
+
+    """
+  yarn = "contents: 100% acrylic\nstitches per inch: 5.5\nrounds per inch: 7\n"
+  expect_resizing(pattern, yarn, "PREEMIE", 0, stdout)
+}
+
+test "resize tries only a cast-on that's given, and takes the later of two bodies" with scenarios {
+  pattern = """
+    cast on: 64
+    rounds 1-12: *k1, p1*
+    rounds 13-24: knit
+    round 25: *k2, k2tog*
+    round 26: *k1, k2tog*
+    rounds 27-28: *k2tog*
+    finish: gather
+    decorations: none
+
+    """
+  stdout = """
+    # Resized for newborn. Washed, it's about 13.33 in around and 5.75 in tall, and stretches to 16.67 in.
+    cast on: 80
+    rounds 1-12: *k1, p1*
+    rounds 13-42: knit
+    round 43: *k2, k2tog*
+    round 44: *k1, k2tog*
+    rounds 45-46: *k2tog*
+    finish: gather
+    decorations: none
+
+    """
+  yarn = "contents: 100% acrylic\nstitches per inch: 6\nrounds per inch: 8\n"
+  expect_resizing(pattern, yarn, "newborn --cast-on 80", 0, stdout)
+}
+
+test "resize says what's forbidden just as check does" with scenarios {
+  (option, last_line) = each(
+    ("", "Washed, it's about 12.7 in around and 5.51 in tall, and stretches to 15.94 in."),
+    (" --cast-on 60", "Round 29 starts with 60 stitches, but needs a multiple of 8."),
+  )
+  stdout = "This hat can't be accepted in any size.\n  Forbidden fiber: wool\n{last_line}\n"
+  yarn = "contents: 90% acrylic, 10% wool\nstitches per inch: 5\n"
+  expect_resizing(plain_hat(), yarn, "preemie{option}", 1, stdout)
+}
+
+test "resize says when nothing would qualify" with scenarios {
+  pattern = plain_hat().replace("*k6, k2tog*", "(k6, k2tog) 8 times")
+  expect_resizing(pattern, blend, "preemie", 1, "This pattern can't be resized for preemie.\n")
+}
+
+test "resize lists the hospital's sizes if it's given another, whatever is forbidden"
+    with scenarios {
+  stderr = "hatcheck: 'toddler' isn't one of the hospital's sizes: preemie, newborn\n"
+  yarn = each(blend, "contents: 100% wool\nstitches per inch: 5")
+  with_examples(() => {
+    write_file("yarn", yarn)
+    expect run_command("resize pattern yarn hospital toddler")
+      == CommandResult { exit_code: 2, stderr }
+  })
 }

@@ -10,7 +10,7 @@ import ./rounds { Round, max_count }
 import ./sizes { Band, Measurements, Miss, Span }
 import ./yarns { Inches }
 
-// The verdict, and then the reasons for it. `report` has to be about `pattern`.
+// The verdict, and then the reasons for it. `report` has to be about `pattern`'s rounds.
 pub fn describe_report(pattern: Pattern, report: Report) -> Text {
   var lines: List<Text> = match report.verdict {
     :refused(breaches) =>
@@ -37,6 +37,10 @@ pub fn describe_report(pattern: Pattern, report: Report) -> Text {
   }
 
   lines.join("\n") + "\n"
+}
+
+pub fn describe_impossible(band: Band) -> Text {
+  "This pattern can't be resized for {name_of(band)}.\n"
 }
 
 fn describe_breach(breach: Breach) -> Text {

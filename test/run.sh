@@ -22,6 +22,9 @@ expect 2 "yarn.txt: line 1: 'contents' isn't one of" check yarn.txt pattern.txt 
 expect 0 'round 37       8' rounds pattern.txt
 expect 1 'needs a multiple of 8' rounds pattern.txt --cast-on 60
 expect 2 'no such file or folder' rounds missing.txt
+expect 0 'rounds 9-22: knit' resize pattern.txt yarn.txt hospital.txt preemie
+cp out resized.txt
+expect 0 'qualifies for: preemie.' check resized.txt yarn.txt hospital.txt
 expect 0 usage --help
 
 # An answer that can't be written mustn't pass for good news.
