@@ -26,6 +26,7 @@ test "the body comes before the closing round, which depends on the cast-on" {
 test "the body leaves the stitch count unchanged in every round" {
   expect body_in("rounds 1-2: knit\nrounds 3-9: k2tog, knit to end") == (1, 2, 1)
   expect body_in("round 1: *kfb*\nround 2: *k2tog*\nrounds 3-8: repeat rounds 1-2") is none
+  expect body_in("round 1: *k2tog*\nround 2: knit\nrounds 3-4: repeat rounds 1-2") is none
   expect body_in("round 1: *kfb*\nrounds 2-3: *yo, k2tog*") == (2, 3, 1)
 }
 
