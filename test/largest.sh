@@ -51,3 +51,30 @@ code=0
 [ "$code" = 1 ]
 grep -q '^It closes at round 3, ' out
 grep -q 'Make it close at round 5000, ' out
+
+# A resized pattern has to qualify.
+expect_resized() {
+  "$PROGRAM" resize "$1" yarn "$2" tent > resized
+  grep -qx "$3" resized
+  "$PROGRAM" check resized yarn "$2" | grep -q 'qualifies for: tent'
+}
+
+expect_resized written_out hospital 'cast on: 10000'
+
+# Every count is followed to its last round twice, and only 4 stitches get through it.
+sed '/^round [0-9]\{1,3\}:/d; s/^round 1000:/rounds 1-1000:/' searched > long_body
+sed 's/1000 in tall/950 in tall/' hospital > shorter
+expect_resized long_body shorter 'rounds 1-500: knit'
+
+# Every count has 4,998 lines to pick a body from, and nearly 10,000 heights to try. Each fails,
+# since round 1 is too narrow to stretch.
+{
+  printf 'cast on: 10000\nfinish: gather\ndecorations: none\n'
+  printf 'round 1: (k2tog) 2 times, knit to end\nround 2: knit\n'
+  seq 3 2 9997 | awk '{ print "rounds " $1 "-" $1 + 1 ": repeat round 2" }'
+} > many_bodies
+sed 's/1000 in tall/0.3-1000 in tall, stretches to 1250 in/' hospital > stiff
+code=0
+"$PROGRAM" resize many_bodies yarn stiff tent > out || code=$?
+[ "$code" = 1 ]
+grep -qx "This pattern can't be resized for tent." out
