@@ -49,6 +49,12 @@ fn pattern_form(text: Str) -> Form {
 }
 
 fn pattern_in(form: Form) -> Pattern {
+  claim if succeeds and form.value("decorations") is some(list) {
+    every decoration: Decoration {
+      if is_listed(decoration, list) { result.decorations.has(decoration) }
+    }
+  }
+
   cast_on = form.required("cast on", read_count)
 
   var rounds = List<Frozen<Round>>()
