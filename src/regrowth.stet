@@ -1,0 +1,98 @@
+// What another length of body does to a hat's stitch counts and measurements. Only claims use this.
+import ./bodies { Body, is_regrown }
+import ./patterns { Pattern }
+import ./rounds { Count }
+
+// The round of the old pattern that stands for this round of the new. Any in the body would do.
+spec fn old_round(round: Int, body: Body, gain: Int) -> Int {
+  if round < body.first { round } else { max(round - gain, body.last) }
+}
+
+// Each round outside the body leaves the stitches that it left before, and so does the body. So the
+// knitting meets the same snag, if any.
+pub proof fn counts_are_kept(before: Pattern, after: Pattern, body: Body, gain: Int) {
+  require is_regrown(before, after, body, gain), body.suits(before.follow().counts)
+
+  spec counts = before.follow().counts
+  spec new_counts = after.follow().counts
+  claim new_counts.size == counts.size + gain and after.follow().snag == before.follow().snag
+  claim every round, count in new_counts { count == counts[old_round(round, body, gain)] }
+
+  prove every round in 0..counts.size + gain {
+    round < new_counts.size and new_counts[round] == counts[old_round(round, body, gain)]
+  } by {
+    count_is_kept(before, after, body, gain, round)
+  }
+
+  count_is_kept(before, after, body, gain, counts.size + gain - 1)
+  if counts.size <= before.rounds.size {
+    prove after.rounds[counts.size + gain - 1] == before.rounds[counts.size - 1]
+  }
+
+  prove new_counts.size == counts.size + gain
+}
+
+proof fn count_is_kept(before: Pattern, after: Pattern, body: Body, gain: Int, round: Int) {
+  require is_regrown(before, after, body, gain), body.suits(before.follow().counts)
+  require 0 <= round < before.follow().counts.size + gain
+
+  spec counts = before.follow().counts
+  spec new_counts = after.follow().counts
+  claim round < new_counts.size and new_counts[round] == counts[old_round(round, body, gain)]
+
+  if round == 0 { return }
+  count_is_kept(before, after, body, gain, round - 1)
+  source = if round < body.first {
+    round
+  } else if round <= body.last + gain {
+    body.first + (round - body.first) % body.turn
+  } else {
+    round - gain
+  }
+
+  prove 1 <= source < counts.size and after.rounds[round - 1] == before.rounds[source - 1]
+  prove counts[source - 1] == new_counts[round - 1]
+  prove counts[source] == counts[old_round(round, body, gain)]
+  prove after.rounds[round - 1].work(new_counts[round - 1]) == counts[source]
+}
+
+// The hat can be measured just if it could before, and is deeper by the gain. A round that has too
+// few stitches comes no sooner or later than its new number says.
+pub proof fn shape_is_kept(before: Pattern, after: Pattern, body: Body, gain: Int, fewest: Int) {
+  require is_regrown(before, after, body, gain), body.suits(before.follow().counts)
+
+  spec counts = before.follow().counts
+  spec new_counts = after.follow().counts
+  claim after.follow().snag == before.follow().snag
+  claim new_counts.any(count => count > 2 * before.cast_on)
+    == counts.any(count => count > 2 * before.cast_on)
+  claim after.depth() == before.depth() + gain
+  claim match counts.find_where(count => count < fewest) {
+    none => every count in new_counts { count >= fewest }
+    some(tight) => is_first_below(new_counts, fewest, body.renumber(tight, gain))
+  }
+
+  counts_are_kept(before, after, body, gain)
+  prove every round, count in counts {
+    if round < body.first {
+      new_counts[round] == count
+    } else if round > body.last {
+      new_counts[round + gain] == count
+    } else {
+      new_counts[body.first - 1] == count
+    }
+  }
+
+  if before.follow().closing_round() is some(round) {
+    prove round > body.last and new_counts[round + gain] == counts[round]
+    prove after.follow().closing_round() == round + gain
+  } else {
+    prove after.follow().closing_round() is none
+  }
+}
+
+pub spec fn is_first_below(counts: [Count], fewest: Int, round: Int) -> Bool {
+  0 <= round < counts.size
+    and counts[round] < fewest
+    and every earlier in 0..round { counts[earlier] >= fewest }
+}
