@@ -44,6 +44,33 @@ pub proof fn no_run_is_longer(stitches: [Stitch], end: Int, size: Int) {
   if end < stitches.size { no_run_is_longer(stitches[..stitches.size - 1], end, size) }
 }
 
+// A hole in two rounds that come together is a hole in the hat.
+pub proof fn a_pair_is_no_wider(rounds: [Frozen<Round>], at: Int, pair: [Frozen<Round>]) {
+  require 1 <= at < rounds.size
+  require pair.size == 2, pair[0] == rounds[at - 1], pair[1] == rounds[at]
+
+  claim longest_run(sample(pair)) <= longest_run(sample(rounds))
+
+  last = rounds.size - 1
+  if at < last {
+    a_pair_is_no_wider(rounds[..last], at, pair)
+    same_stitches_follow(sample(rounds[..last]), [], rounds[last].stitches(2))
+    return
+  }
+
+  stitches = pair[0].stitches(2) + pair[1].stitches(2)
+  prove sample(pair) == stitches by { unfold sample(pair) 3 }
+  prove sample(rounds) == sample(rounds[..at - 1]) + stitches by { unfold sample(rounds) 2 }
+  an_ending_is_no_wider(sample(rounds[..at - 1]), stitches)
+}
+
+proof fn an_ending_is_no_wider(start: [Stitch], ending: [Stitch]) {
+  claim last_run(ending) <= last_run(start + ending)
+  claim longest_run(ending) <= longest_run(start + ending)
+
+  if not ending.is_empty() { an_ending_is_no_wider(start, ending[..ending.size - 1]) }
+}
+
 // Whatever is knitted next, `wider` will have a hole that's as wide as any in `stitches`.
 spec fn is_covered(stitches: [Stitch], wider: [Stitch]) -> Bool {
   last_run(stitches) == last_run(wider) and longest_run(stitches) <= longest_run(wider)

@@ -39,6 +39,8 @@ pub data Hole { round: Count, yarn_overs: Size }
 
 // The first of the widest holes, on any cast-on.
 pub fn Pattern.widest_hole(self) -> Hole? {
+  claim never panics
+  claim if result is some(hole) { hole.yarn_overs <= 2 * max_count * @rounds.size }
   claim match result {
     none => longest_run(sample(@rounds)) == 0
     some(hole) => hole.round <= @rounds.size
@@ -50,6 +52,7 @@ pub fn Pattern.widest_hole(self) -> Hole? {
   // The count carries on from round to round, since the knitting is one spiral.
   var widest: Hole? = none, yarn_overs = 0
   for at, round in @rounds {
+    invariant sample(@rounds[..at]).size <= 2 * max_count * at
     invariant yarn_overs == last_run(sample(@rounds[..at]))
     invariant (widest?.yarn_overs else 0) == longest_run(sample(@rounds[..at]))
     invariant if widest is some(hole) {

@@ -131,7 +131,7 @@ pub proof fn no_wide_hole_is_allowed(
   }
 }
 
-proof fn narrower_is_safe(fewer: Int, more: Int, fabric: Fabric, rule: HoleRule) {
+pub proof fn narrower_is_safe(fewer: Int, more: Int, fabric: Fabric, rule: HoleRule) {
   require fewer <= more, is_safe(more, fabric, rule)
 
   claim is_safe(fewer, fabric, rule)

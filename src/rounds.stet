@@ -104,12 +104,15 @@ pub spec fn Round.stitches(self, times: Int) -> [Stitch] {
 pub fn Round.expand(self, times: Count) -> List<Stitch> {
   claim @is_worked(times, used_by(result), made_by(result))
   claim result == @stitches(times)
+  claim never panics
+  claim result.size <= times * max_count
 
   var stitches = copy @opening.stitches
   for done in 0..times {
     invariant used_by(stitches) == @opening.uses + done * @repeat.uses
     invariant made_by(stitches) == @opening.makes + done * @repeat.makes
     invariant stitches == @opening.stitches + repeated(@repeat.stitches, done)
+    invariant stitches.size == @opening.stitches.size + done * @repeat.stitches.size
 
     stitches.extend(@repeat.stitches)
   }
