@@ -202,6 +202,17 @@ which fiber or decoration a single name stands for are only tested.
   is suggested, as the round to close at just when rounds follow the closing one. The hat may still
   miss in other ways.
 
+**About resizing, given the pattern's lines as they were read.**
+- It's refused exactly when something is forbidden.
+- The body is the line that the rule above picks, and its length stays within that rule's limits.
+- The new cast-on and length fit the size. Every round outside the body is the same and in the same
+  order, and so are the finish, seams and decorations.
+- If any cast-on and length of body would qualify, the answer is never that it can't be resized. The
+  one that's picked is the first by the order above.
+- Two things are checked on every call, which stops the program if either fails: that the new text
+  reads back as that very pattern, and that it has no forbidden hole. So the text that you get
+  qualifies for that size, with the measurements that the library gives with it.
+
 ## What's only tested
 - The rest of reading the three files: sizes, numbers, rounds and their repeats, the finish and a
   pattern's seams. A stray word is tried at every position of every kind of line.
@@ -211,11 +222,14 @@ which fiber or decoration a single name stands for are only tested.
 - That a reader accepts all that it should, and reads a round of any length in little memory.
 - The wording of reports, including which round is named as more than twice the cast-on, and when
   they say where the hat closes.
+- For resizing: which rounds each line gives and repeats, finding the size by its name, the wording of
+  the note, that the rest of the file stays as it was typed, and that those two checks never fail.
 - The command.
 
 Generated patterns, yarns and hospitals are also given to the library as text, and its whole report is
-compared with that of a slow knitter, who works one stitch at a time. Overflow and indexes that aren't
-proved safe are checked at run time.
+compared with that of a slow knitter, who works one stitch at a time. Resized patterns are compared
+with those of a slow resizer, who writes out every cast-on and length and has each one checked.
+Overflow and indexes that aren't proved safe are checked at run time.
 
 The claims use definitions that are written out apart from the code, in src/estimates.stet,
 src/wearing.stet, src/holes.stet and src/bans.stet. `stet prove --list-claims` lists the claims.

@@ -111,6 +111,7 @@ pub spec fn is_regrown(before: Pattern, after: Pattern, body: Body, gain: Int) -
 pub fn with_gain(pattern: Pattern, body: Body, gain: Int) -> Pattern {
   require body.last <= pattern.rounds.size, body.can_gain(pattern, gain)
 
+  claim never panics
   claim is_regrown(pattern, result, body, gain)
 
   start = body.first - 1

@@ -1,8 +1,11 @@
 // The library's call that turns a pattern into a finished one for another size.
 import ./bodies { possible_bodies }
-import ./changes { Target }
+import ./changes { Change, Target }
+import ./holes { longest_run, sample }
 import ./hospitals { Hospital, Report }
 import ./pattern_form { Draft, read_pattern }
+import ./patterns { Pattern }
+import ./policies { Policy, is_safe }
 import ./rewriting { note_start, rewrite }
 import ./rounds { Count }
 import ./sizes { Band, Measurements, measure }
@@ -22,6 +25,24 @@ pub fn resize(
   band: Band,
   only: Count? = none,
 ) -> Resizing {
+  claim (result is :refused(_)) == not hospital.policy.breaches(draft.pattern, yarn).is_empty()
+
+  // The text is a pattern that qualifies for that size, with the measurements that it comes with.
+  claim if result is :resized(text, hat) and hospital.bands.has(band) {
+    read_pattern(text) returns saved
+      and if hospital.judge(saved, yarn) returns report {
+        report.measurements == hat and report.verdict is :qualifies(bands) and bands.has(band)
+      }
+  }
+
+  // It differs from hers only in its cast-on and the length of its body.
+  claim if result is :resized(text, _) {
+    read_pattern(text) returns saved and any change: Change {
+      change.is_allowed(draft.pattern, possible_bodies(draft.lines), only)
+        and saved == change.apply(draft.pattern)
+    }
+  }
+
   // Judging a misfit would search for advice on every size, so it waits until there's a breach.
   policy = hospital.policy
   if not policy.breaches(draft.pattern, yarn).is_empty() {
@@ -42,4 +63,44 @@ pub fn resize(
   if saved != resized { panic("a resized pattern reads back as it was meant") }
   if not policy.breaches(saved, yarn).is_empty() { panic("a change adds nothing that's forbidden") }
   :resized(text, hat)
+}
+
+// Nobody gives up on a hat that some cast-on and length of body would save.
+pub proof fn no_change_is_overlooked(
+  draft: Draft,
+  yarn: Yarn,
+  hospital: Hospital,
+  band: Band,
+  only: Count?,
+  change: Change,
+) {
+  require change.is_allowed(draft.pattern, possible_bodies(draft.lines), only)
+
+  claim if hospital.judge(change.apply(draft.pattern), yarn) returns report {
+    if resize(draft, yarn, hospital, band, only) returns resizing {
+      if report.verdict is :qualifies(bands) and bands.has(band) { resizing is not :impossible }
+    }
+  }
+
+  changed = change.apply(draft.pattern)
+  if hospital.judge(changed, yarn) returns report {
+    if report.verdict is :qualifies(bands) and bands.has(band) {
+      allowed_holes_are_safe(hospital.policy, changed, yarn)
+      prove Target(yarn.fabric(), band, hospital.policy.holes).takes(changed)
+    }
+  }
+}
+
+proof fn allowed_holes_are_safe(policy: Policy, pattern: Pattern, yarn: Yarn) {
+  spec widest = longest_run(sample(pattern.rounds))
+  claim if policy.breaches(pattern, yarn) returns [] {
+    widest == 0 or is_safe(widest, yarn.fabric(), policy.holes)
+  }
+
+  if policy.breaches(pattern, yarn) returns [] {
+    if pattern.widest_hole() is some(hole) and policy.holes is :up_to(_) {
+      width = yarn.fabric().stretched_width(hole.yarn_overs)
+      prove not policy.breaches(pattern, yarn).has(:hole(hole.round, width))
+    }
+  }
 }
