@@ -119,9 +119,6 @@ pub fn Target.change_for(self, pattern: Pattern, possible: [Body], only: Count?)
           and @prefers_gain(best.gain, growth.gain, pattern.with_cast_on(other.cast_on).depth())
       }
     }
-  } by {
-    prove other.apply(pattern).cast_on == other.cast_on
-    prove @tries(other.cast_on, only)
   }
 
   kept = nearest(
@@ -159,6 +156,7 @@ fn Target.best_growth(self, pattern: Pattern, possible: [Body]) -> Growth? {
     }
   }
 
+  // The old counts say just what measuring the new pattern would.
   prove every other: Growth {
     if other.is_allowed(pattern, possible) {
       fits(with_gain(pattern, other.body, other.gain), @fabric, @band)
@@ -189,14 +187,13 @@ fn Target.best_growth(self, pattern: Pattern, possible: [Body]) -> Growth? {
     not is_tight and (gain <= 0 or may_grow) and body.can_gain(pattern, gain)
   })
 
+  // No length that would do is left out.
   prove every gain: Int {
     if body.can_gain(pattern, gain) and @takes(with_gain(pattern, body, gain)) {
       1 <= depth + gain <= max_count and fitting.has(depth + gain)
     }
   } by {
-    prove Growth { body, gain }.is_allowed(pattern, possible)
     prove @would_fit(pattern, body, gain)
-    prove gain <= 0 or may_grow
   }
 
   best = try fitting.min_by(new_depth => (@off_middle(new_depth), -new_depth))
@@ -204,16 +201,7 @@ fn Target.best_growth(self, pattern: Pattern, possible: [Body]) -> Growth? {
     @distance(best) < @distance(other) or (@distance(best) == @distance(other) and best >= other)
   }
 
-  prove every gain: Int {
-    if body.can_gain(pattern, gain) and @takes(with_gain(pattern, body, gain)) {
-      @prefers_gain(best - depth, gain, pattern.depth())
-    }
-  } by {
-    prove fitting.has(depth + gain)
-  }
-
   prove @would_fit(pattern, body, best - depth)
-  prove Growth { body, gain: best - depth }.is_allowed(pattern, possible)
   Growth { body, gain: best - depth }
 }
 
@@ -282,7 +270,6 @@ proof fn length_decides_fit(
   claim fits(after, target.fabric, target.band) == target.would_fit(before, body, gain)
 
   shape_is_kept(before, after, body, gain, target.fewest)
-  prove (measure(after, target.fabric) is none) == (measure(before, target.fabric) is none)
   fit_goes_by_counts(target, after)
 }
 

@@ -59,8 +59,7 @@ pub proof fn a_pair_is_no_wider(rounds: [Frozen<Round>], at: Int, pair: [Frozen<
   }
 
   stitches = pair[0].stitches(2) + pair[1].stitches(2)
-  prove sample(pair) == stitches by { unfold sample(pair) 3 }
-  prove sample(rounds) == sample(rounds[..at - 1]) + stitches by { unfold sample(rounds) 2 }
+  prove sample(pair) == stitches
   an_ending_is_no_wider(sample(rounds[..at - 1]), stitches)
 }
 

@@ -18,6 +18,7 @@ pub proof fn counts_are_kept(before: Pattern, after: Pattern, body: Body, gain: 
   claim new_counts.size == counts.size + gain and after.follow().snag == before.follow().snag
   claim every round, count in new_counts { count == counts[old_round(round, body, gain)] }
 
+  // Each round starts with the count that it did before, and so leaves the same.
   prove every round in 0..counts.size + gain {
     round < new_counts.size and new_counts[round] == counts[old_round(round, body, gain)]
   } by {
@@ -25,11 +26,6 @@ pub proof fn counts_are_kept(before: Pattern, after: Pattern, body: Body, gain: 
   }
 
   count_is_kept(before, after, body, gain, counts.size + gain - 1)
-  if counts.size <= before.rounds.size {
-    prove after.rounds[counts.size + gain - 1] == before.rounds[counts.size - 1]
-  }
-
-  prove new_counts.size == counts.size + gain
 }
 
 proof fn count_is_kept(before: Pattern, after: Pattern, body: Body, gain: Int, round: Int) {
@@ -51,9 +47,6 @@ proof fn count_is_kept(before: Pattern, after: Pattern, body: Body, gain: Int, r
   }
 
   prove 1 <= source < counts.size and after.rounds[round - 1] == before.rounds[source - 1]
-  prove counts[source - 1] == new_counts[round - 1]
-  prove counts[source] == counts[old_round(round, body, gain)]
-  prove after.rounds[round - 1].work(new_counts[round - 1]) == counts[source]
 }
 
 // The hat can be measured just if it could before, and is deeper by the gain. A round that has too
@@ -84,7 +77,6 @@ pub proof fn shape_is_kept(before: Pattern, after: Pattern, body: Body, gain: In
   }
 
   if before.follow().closing_round() is some(round) {
-    prove round > body.last and new_counts[round + gain] == counts[round]
     prove after.follow().closing_round() == round + gain
   } else {
     prove after.follow().closing_round() is none

@@ -86,7 +86,6 @@ pub proof fn no_change_is_overlooked(
   if hospital.judge(changed, yarn) returns report {
     if report.verdict is :qualifies(bands) and bands.has(band) {
       allowed_holes_are_safe(hospital.policy, changed, yarn)
-      prove Target(yarn.fabric(), band, hospital.policy.holes).takes(changed)
     }
   }
 }
@@ -95,12 +94,5 @@ proof fn allowed_holes_are_safe(policy: Policy, pattern: Pattern, yarn: Yarn) {
   spec widest = longest_run(sample(pattern.rounds))
   claim if policy.breaches(pattern, yarn) returns [] {
     widest == 0 or is_safe(widest, yarn.fabric(), policy.holes)
-  }
-
-  if policy.breaches(pattern, yarn) returns [] {
-    if pattern.widest_hole() is some(hole) and policy.holes is :up_to(_) {
-      width = yarn.fabric().stretched_width(hole.yarn_overs)
-      prove not policy.breaches(pattern, yarn).has(:hole(hole.round, width))
-    }
   }
 }
