@@ -16,6 +16,11 @@ pub data Growth { body: Body, gain: Int }
 pub data Change { cast_on: Count, growth: Growth? = none }
 
 pub fn Change.apply(self, pattern: Pattern) -> Pattern {
+  claim match @growth {
+    none => result == pattern.with_cast_on(@cast_on)
+    some(growth) => is_regrown(pattern.with_cast_on(@cast_on), result, growth.body, growth.gain)
+  }
+
   recast = pattern.with_cast_on(@cast_on)
   if @growth is some(growth) { with_gain(recast, growth.body, growth.gain) } else { recast }
 }

@@ -35,12 +35,14 @@ pub fn resize(
       }
   }
 
-  // It differs from hers only in its cast-on and the length of its body.
+  // It differs from hers only in the cast-on and the length of body that the search picks.
+  spec bodies = possible_bodies(draft.lines)
   claim if result is :resized(text, _) {
-    read_pattern(text) returns saved and any change: Change {
-      change.is_allowed(draft.pattern, possible_bodies(draft.lines), only)
-        and saved == change.apply(draft.pattern)
-    }
+    read_pattern(text) returns saved
+      and Target(yarn.fabric(), band, hospital.policy.holes).change_for(draft.pattern, bodies, only)
+        is some(change)
+      and change.is_allowed(draft.pattern, bodies, only)
+      and saved == change.apply(draft.pattern)
   }
 
   // Judging a misfit would search for advice on every size, so it waits until there's a breach.
