@@ -71,7 +71,12 @@ pub fn Pattern.widest_hole(self) -> Hole? {
       invariant widest == earlier
         or (widest is some(hole) and hole.round == at + 1 and hole.yarn_overs > longest_run(before))
 
-      yarn_overs = if stitch is :yo { yarn_overs + 1 } else { 0 }
+      if stitch is not :yo {
+        yarn_overs = 0
+        continue
+      }
+
+      yarn_overs += 1
       if yarn_overs > (widest?.yarn_overs else 0) { widest = Hole { round: at + 1, yarn_overs } }
     }
   }
