@@ -1,7 +1,10 @@
 # Notes
 
 ## Open questions about the spec
-None.
+- Should a pattern's right counts, such as `(56 sts)`, hold it to its own cast-on? The ticket doesn't
+  say. If they did, a pattern with counts would never get a suggestion, a useful `--cast-on` or another
+  size (rules 5, 11 and 13). So they don't, and rule 4 is taken to be about what I knit. But if I type
+  the suggested cast-on into my file, its counts have to change with it (rule 12). `resize` does both.
 
 ## Rules that must always hold
 1. Each round uses exactly the stitches that the one before it left. If it can't, I'm told which
@@ -24,6 +27,9 @@ None.
     and the finish, seams and decorations are the same.
 11. If nothing is forbidden, and some cast-on and length of body would qualify, `resize` gives me a
     pattern.
+12. If my pattern gives a wrong count, my hat qualifies for no size.
+13. Adding right counts to a pattern changes neither the sizes that it qualifies for nor its
+    measurements.
 
 ## Other rules that a user would notice
 - A hat that grows too much to be sized is told so after anything that's forbidden. If it can't be
@@ -79,3 +85,9 @@ None.
 - A resized pattern's note ends with LF or CR LF, as my first line does. A byte-order mark stays at
   the very start, before the note.
 - A number that `resize` changes loses any leading zeros. One that it doesn't change keeps them.
+- A count in brackets is written in digits, with no comma. Spaces in and around it don't matter.
+- A wrong count is reported before a finish that needs an even number. A round that's uneven, or would
+  leave more than 10,000 stitches, is reported in place of its count.
+- A count that the knitting doesn't reach on the pattern's own cast-on isn't known to be right. So, as
+  with a wrong one, another cast-on has to meet all of the counts as they were typed.
+- `resize` changes only the number in a count, so `(1 st)` may become `(2 st)`.
