@@ -23,11 +23,13 @@ pub data Pattern {
   finish: Finish,
   other_seams: List<Seam> = [],  // Those that the finish doesn't make.
   decorations: List<Decoration> = [],
-}
+  stated: List<Count?> = [],  // What it says that each round leaves. This may stop short.
+} where stated.size <= rounds.size
 
 pub fn Pattern.with_cast_on(self, cast_on: Count) -> Pattern {
   claim result.cast_on == cast_on and result.rounds == @rounds and result.finish == @finish
   claim result.other_seams == @other_seams and result.decorations == @decorations
+  claim result.stated == @stated
 
   Pattern { ..self, cast_on }
 }
@@ -110,9 +112,10 @@ pub proof fn no_hole_is_made_up(pattern: Pattern, times: [Int]) {
 
 // Why the knitting can't go on.
 pub type Snag =
-  | uneven      // The next round can't use exactly the stitches that are left.
-  | too_many    // The next round would leave more than `max_count`.
-  | odd_finish  // The finish pairs the stitches, and one would be left over.
+  | uneven                     // The next round can't use exactly the stitches that are left.
+  | too_many                   // The next round would leave more than `max_count`.
+  | odd_finish                 // The finish pairs the stitches, and one would be left over.
+  | miscounted(stated: Count)  // The round just knitted doesn't leave what the pattern says.
 
 // How far the knitting gets. `counts[0]` is the cast-on, and `counts[n]` is what round n leaves.
 pub data Progress { counts: List<Count>, snag: Snag? } where counts.size >= 1
@@ -146,6 +149,13 @@ pub spec fn Pattern.gives(self, counts: [Count]) -> Bool {
     and every at in 1..counts.size { @rounds[at - 1].work(counts[at - 1]) == counts[at] }
 }
 
+// Whether the pattern states this round's count just as it is in `counts`, or doesn't state it.
+pub spec fn Pattern.agrees(self, counts: [Count], round: Int) -> Bool {
+  if 1 <= round <= @stated.size and @stated[round - 1] is some(stated) {
+    round < counts.size and counts[round] == stated
+  }
+}
+
 // Knits the pattern, as far as it can be knitted.
 pub fn Pattern.follow(self) -> Progress {
   spec done = result.rounds_done()
@@ -159,15 +169,25 @@ pub fn Pattern.follow(self) -> Progress {
     some(:uneven) => done < @rounds.size and @rounds[done].work(left) is none
     some(:too_many) => done < @rounds.size and @rounds[done].work(left) is some(n) and n > max_count
     some(:odd_finish) => done == @rounds.size and left % 2 == 1 and @finish.pairs
+    some(:miscounted(stated)) =>
+      1 <= done <= @stated.size and @stated[done - 1] == stated and stated != left
   }
+
+  // It never goes past a wrong count.
+  claim every round in 0..done { @agrees(result.counts, round) }
+  claim @agrees(result.counts, done) or result.snag is some(:miscounted(_))
 
   var counts: List<Count> = [@cast_on], stitches = @cast_on
   for at, round in @rounds {
     invariant counts.size == at + 1 and counts[0] == @cast_on and counts[at] == stitches
+    invariant every earlier in 0..=at { @agrees(counts, earlier) }
 
     made = round.work(stitches) else return Progress { counts, snag: :uneven }
     stitches = Count.of(made) else return Progress { counts, snag: :too_many }
     counts.push(stitches)
+    if at < @stated.size and @stated[at] is some(stated) and stated != stitches {
+      return Progress { counts, snag: :miscounted(stated) }
+    }
   }
 
   Progress { counts, snag: if @finish.pairs and stitches % 2 == 1 { :odd_finish } else { none } }

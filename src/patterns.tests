@@ -22,6 +22,20 @@ test "the knitting stops at the first round that doesn't come out even" {
   expect pattern.with_cast_on(13).follow() == Progress { counts: [13], snag: :uneven }
 }
 
+test "the knitting stops after the first round whose stated count is wrong" {
+  pattern = pattern_of([[:k], [:k, :k2tog], [:k2tog]])
+  expect Pattern { ..pattern, stated: [12, none, 4] }.follow() == pattern.follow()
+  expect Pattern { ..pattern, stated: [none, 9, 5] }.follow()
+    == Progress { counts: [12, 12, 8], snag: :miscounted(9) }
+}
+
+test "a wrong count comes before an odd finish, and after a round that can't be knitted" {
+  pattern = Pattern { ..pattern_of([[:kfb, :k]], :graft), stated: [18] }
+  expect pattern.with_cast_on(10).follow().snag == :miscounted(18)
+  expect pattern.with_cast_on(11).follow().snag == :uneven
+  expect pattern.with_cast_on(10_000).follow().snag == :too_many
+}
+
 test "a finish that pairs the stitches needs an even number" {
   pattern = pattern_of([[:k2tog]], each(:graft, :three_needle_bind_off))
   expect pattern.follow().snag is none

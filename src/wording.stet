@@ -121,6 +121,7 @@ fn describe_snag(pattern: Pattern, progress: Progress, snag: Snag) -> Text {
     :uneven => "Round {done + 1} starts with {left}, but needs {need(pattern.rounds[done])}."
     :too_many => "Round {done + 1} would leave more than {max_count.with_commas()} stitches."
     :odd_finish => "The last round leaves {left}, but the finish needs an even number."
+    :miscounted(stated) => "Round {done} leaves {left}, but the pattern says {stated}."
   }
 }
 

@@ -20,6 +20,14 @@ test "a snag says what the round needs" {
     == "The last round leaves 9 stitches, but the finish needs an even number."
 }
 
+test "a wrong count is named in place of the measurements, and of an overgrown round" {
+  (round, left) = each(("k3tog", "1 stitch"), ("*kfb, m1*", "9 stitches"))
+  pattern = Pattern { ..hat(3, "round 1: {round}"), stated: [2] }
+  report = Hospital { bands: [], policy: Policy {} }.judge(pattern, worsted())
+  expect describe_report(pattern, report)
+    == "This hat qualifies for no size.\nRound 1 leaves {left}, but the pattern says 2.\n"
+}
+
 test "an overgrown round isn't mentioned if there's a snag of any kind" {
   (cast_on, finish, snag) = each(
     (2000, "gather", "Round 3 would leave more than 10,000 stitches."),
