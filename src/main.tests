@@ -541,3 +541,161 @@ test "resize lists the hospital's sizes if it's given another, whatever is forbi
       == CommandResult { exit_code: 2, stderr }
   })
 }
+
+// The example pattern, with counts.
+const counted_hat = """
+  cast on: 64
+  rounds 1-8: *k2, p2; repeat from * to end
+  rounds 9-28: knit (64 sts)
+  round 29: *k6, k2tog* (56 sts)
+  round 30: knit
+  round 31: *k5, k2tog* (48 sts)
+  round 32: knit
+  round 33: *k4, k2tog* (40 sts)
+  round 34: *k3, k2tog* (32 sts)
+  round 35: *k2, k2tog* (24 sts)
+  round 36: *k1, k2tog* (16 sts)
+  round 37: *k2tog* (8 sts)
+  finish: gather
+  decorations: none
+
+  """
+
+const wool_blend = "contents: 80% acrylic, 20% wool\nstitches per inch: 5\n"
+
+// Checks a pattern for the example hospital.
+fn expect_check(pattern: Str, yarn: Str, exit_code: u8, stdout: Str) {
+  with_examples(() => {
+    write_file("pattern", pattern)
+    write_file("yarn", yarn)
+    expect run_command("check pattern yarn hospital") == CommandResult { exit_code, stdout }
+  })
+}
+
+test "a hat with right counts qualifies" with scenarios {
+  stdout = """
+    This hat qualifies for: newborn.
+    Washed, it's about 12.48 in around and 5.41 in tall, and stretches to 14.98 in.
+
+    """
+  expect_check(counted_hat, blend, 0, stdout)
+}
+
+test "rounds reads counts however they're written" with scenarios {
+  pattern = """
+    cast on: 24
+    rounds 1-2: *k1, p1; repeat from * to end. (24 sts)
+    round 3: ssk, knit to last 2 sts, k2tog [22 stitches]
+    round 4: Knit (22 STS).
+    rounds 5-9: repeat rounds 3-4 (16 sts)
+    round 10: (k2, k2tog) 4 times (12 sts)
+    rounds 11-12: [k2tog] to end [3 sts]
+    round 13: k3tog (1 st)
+    finish: gather
+    decorations: none
+    """
+  stdout = """
+    cast on     24
+    rounds 1-2  24
+    rounds 3-4  22
+    rounds 5-6  20
+    rounds 7-8  18
+    round 9     16
+    round 10    12
+    round 11     6
+    round 12     3
+    round 13     1
+
+    """
+  expect_answer(pattern, "rounds pattern", 0, stdout)
+}
+
+test "a count catches a slip that still comes out even" with scenarios {
+  stdout = """
+    cast on      64
+    rounds 1-28  64
+    round 29     48
+    Round 29 leaves 48 stitches, but the pattern says 56.
+
+    """
+  expect_answer(counted_hat.replace("k6", "k2"), "rounds pattern", 1, stdout)
+}
+
+test "check names a wrong count, and gives no measurements" with scenarios {
+  pattern = """
+    cast on: 64
+    rounds 1-27: knit
+    round 28: (k6, k2tog) 8 times (54 sts)
+    round 29: *k2tog* (28 sts)
+    round 30: *k2tog* (14 sts)
+    finish: gather
+    decorations: none
+    """
+  stdout = """
+    This hat qualifies for no size.
+    Round 28 leaves 56 stitches, but the pattern says 54.
+
+    preemie: 9-11 in around, 4-5 in tall, stretches to 12 in
+      No cast-on that works with this pattern would fit.
+
+    """
+  with_examples(() => {
+    write_file("pattern", pattern)
+    write_file("hospital", example_hospital.replace("size newborn", "# size newborn"))
+    expect run_command("check pattern yarn hospital") == CommandResult { exit_code: 1, stdout }
+  })
+}
+
+test "what's forbidden is named before a wrong count" with scenarios {
+  stdout = """
+    This hat can't be accepted in any size.
+      Forbidden fiber: wool
+    Round 37 leaves 8 stitches, but the pattern says 9.
+
+    """
+  expect_check(counted_hat.replace("(8 sts)", "(9 sts)"), wool_blend, 1, stdout)
+}
+
+test "a count is of its line's last round" with scenarios {
+  pattern = """
+    cast on: 20
+    rounds 1-3: knit (20 sts)
+    rounds 4-5: *k2tog* (10 sts)
+    finish: graft
+    decorations: none
+    """
+  stdout = """
+    cast on     20
+    rounds 1-3  20
+    round 4     10
+    round 5      5
+    Round 5 leaves 5 stitches, but the pattern says 10.
+
+    """
+  expect_answer(pattern, "rounds pattern", 1, stdout)
+}
+
+test "an uneven round is named in place of its count" with scenarios {
+  pattern = """
+    cast on: 20
+    rounds 1-3: knit (20 sts)
+    round 4: *k6, k2tog* (18 sts)
+    finish: gather
+    decorations: none
+    """
+  stdout = """
+    cast on     20
+    rounds 1-3  20
+    Round 4 starts with 20 stitches, but needs a multiple of 8.
+
+    """
+  expect_answer(pattern, "rounds pattern", 1, stdout)
+}
+
+test "a count in the middle of a round is bad input" with scenarios {
+  stderr = "hatcheck: bad: line 2: expected a stitch at '10 sts), p10'\n"
+  with_examples(() => {
+    write_file("bad", "cast on: 20\nround 1: k10 (10 sts), p10\nfinish: gather\ndecorations: none")
+    expect run_command("rounds bad") == CommandResult { exit_code: 2, stderr }
+  })
+}

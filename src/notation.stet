@@ -6,6 +6,7 @@ import ./rounds { Count, Round, Run, Stitch, max_count }
 const letters = ascii_set("abcdefghijklmnopqrstuvwxyz")
 const digits = ascii_set("0123456789")
 const word_bytes = ascii_set("abcdefghijklmnopqrstuvwxyz0123456789")
+const stitch_words: [Str] = ["stitches", "stitch", "sts", "st"]
 
 // A piece of a round. A `repeat` goes on for as long as there are stitches, and may say how many it
 // leaves for the rest of the round.
@@ -15,6 +16,28 @@ fn Piece.size(self) -> Size {
   match self {
     :fixed(stitches) | :repeat(stitches, _) => stitches.size
   }
+}
+
+// Splits `*k6, k2tog* (56 sts)` into its work and its count. Brackets that hold anything else stay
+// with the work. `text` is in lower case.
+pub fn cut_count(text: Str) -> (Str, Count?) fails Mistake {
+  (before, some(inside)) = cut_brackets(text.trim_suffix(".").trim()) else return (text, none)
+  var input = scan.new(inside)
+  number = input.eat_word(digits)
+  if number.is_empty() or not eat_any(edit input, stitch_words) or not input.rest.is_blank() {
+    return (text, none)
+  }
+
+  work = if text.ends_with(".") { before.trim() } else { before.trim().trim_suffix(".").trim() }
+  if work.ends_with(".") { fail mistake("only one full stop can go with a count") }
+  (work, read_count(number))
+}
+
+// What comes before the brackets that end `text`, and what's inside them.
+fn cut_brackets(text: Str) -> (Str, Str?) {
+  if text.strip_suffix(")") is some(rest) { return rest.cut_last('(') }
+  if text.strip_suffix("]") is some(rest) { return rest.cut_last('[') }
+  (text, none)
 }
 
 // `text` is in lower case.
@@ -136,7 +159,7 @@ fn read_extent(edit input: Scanner) -> Int? {
   if not eat_any(edit input, ["to last"]) { return none }
 
   count = read_number(edit input) else 1
-  if not eat_any(edit input, ["stitches", "stitch", "sts", "st"]) { fail expected("'sts'", input) }
+  if not eat_any(edit input, stitch_words) { fail expected("'sts'", input) }
   count
 }
 

@@ -7,7 +7,7 @@ import ./forms {
 import ./lines { Line, Range }
 import ./notation
 import ./patterns { Finish, Pattern, Seam }
-import ./rounds { Round }
+import ./rounds { Count, Round }
 
 pub spec fn is_listed(decoration: Decoration, list: Str) -> Bool {
   list != "none" and any item in list.split(',') { bans.names(item.trim(), decoration) }
@@ -57,9 +57,18 @@ fn pattern_in(form: Form) -> Pattern {
 
   cast_on = form.required("cast on", read_count)
 
-  var rounds = List<Frozen<Round>>()
+  var rounds = List<Frozen<Round>>(), stated = List<Count?>()
   for entry in form.labeled() {
-    rounds.append(entry.read(value => read_rounds(entry.label, value, rounds)))
+    (more, count) = entry.read(value => {
+      (work, ending) = notation.cut_count(value)
+      (read_rounds(entry.label, work, rounds), ending)
+    })
+
+    rounds.append(more)
+    if count is not none {
+      stated.grow_to(rounds.size - 1, none)
+      stated.push(count)
+    }
   }
 
   if rounds.is_empty() { fail mistake("there's no 'round 1:' line") }
@@ -70,11 +79,13 @@ fn pattern_in(form: Form) -> Pattern {
     other_seams: form.optional("seams", value => read_list(value, read_seam)) else [],
     // This is required, so that a pompom isn't passed just because nobody thought to mention it.
     decorations: form.required("decorations", read_decorations),
+    stated,
   }
 }
 
 fn read_line(entry: Entry) -> Line {
-  Line { number: entry.line, rounds: read_span(entry.label), repeats: read_repeat(entry.value) }
+  (work, _) = notation.cut_count(entry.value)
+  Line { number: entry.line, rounds: read_span(entry.label), repeats: read_repeat(work) }
 }
 
 // Returns one Round for each of `numbers`, which have to come straight after `earlier`.

@@ -1,3 +1,5 @@
+import ./patterns { Progress }
+
 fn with_rounds(lines: Str) -> Pattern {
   read_pattern("cast on: 8\n{lines}\nfinish: gather\ndecorations: none")
 }
@@ -47,6 +49,67 @@ test "only earlier rounds can be repeated, and all of them at least once" {
 }
 
 expect complaint("round 1: knit\nround 2: k2, c4f") == "line 3: expected a stitch at 'c4f'"
+
+test "a count is read in each of its forms, after any kind of line" {
+  work = each(
+    "Knit",
+    "k",
+    "[k2] 4 times",
+    "*k2, p2; rep from *",
+    "k to last 2 sts, p2",
+    "repeat round 1",
+  )
+  (open, close) = each(("(", ")"), ("[", "]"))
+  count = "{open}9 {each("st", "STS", "Stitch", "stitches")}{close}"
+  ending = each(" {count}", ". {count}", " {count}.")
+  bare = with_rounds("round 1: purl\nrounds 2-3: {work}\nround 4: purl")
+  expect with_rounds("round 1: purl\nrounds 2-3: {work}{ending}\nround 4: purl")
+    == Pattern { ..bare, stated: [none, none, 9] }
+}
+
+test "spaces in and around a count don't matter" {
+  ending = each("(9sts)", " ( 09 sts ) .", " .[9\u{a0}sts]")
+  expect with_rounds("round 1: knit{ending}").stated == [some(9)]
+}
+
+test "a count is from 1 to 10,000" {
+  expect with_rounds("round 1: k (1 st)\nround 2: k (10000 sts)").stated == [some(1), some(10_000)]
+  number = each("0", "10001", "9".repeat(30))
+  expect complaint("round 1: knit ({number} sts)")
+    == "line 2: expected a whole number from 1 to 10,000, but found '{number}'"
+}
+
+test "a count that's misplaced, doubled or malformed is refused" {
+  work = each("knit", "k8", "*k2*", "repeat round 1")
+  line = each(
+    "(8 sts)",
+    "(8 sts) {work}",
+    "{work} (8 sts), k2",
+    "({work} (8 sts)) to end",
+    "{work} (8 sts) (8 sts)",
+    "{work} [8 sts]. (8 sts)",
+    "{work} (8)",
+    "{work} (sts)",
+    "{work} 8 sts",
+    "{work} (8 sts]",
+    "{work} [8 sts)",
+    "{work} ((8 sts))",
+    "{work} (8 sts left)",
+    "{work} (8 sts.)",
+    "{work} (-8 sts)",
+    "{work} (8.5 sts)",
+    "{work} (1,000 sts)",
+    "{work}. (8 sts).",
+    "{work}.. (8 sts)",
+    "{work} (8 sts)..",
+  )
+  expect complaint("round 1: knit\nround 2: {line}").starts_with("line 3: ")
+}
+
+test "a line that repeats a round doesn't take on its count" {
+  lines = "round 1: *k2tog* (4 sts)\nround 2: repeat round 1"
+  expect with_rounds(lines).follow() == Progress { counts: [8, 4, 2], snag: none }
+}
 
 test "the finish is read by its name" {
   start = "cast on: 8\nround 1: knit\nfinish: "

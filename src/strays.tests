@@ -17,6 +17,8 @@ fn File.lines(self) -> List<Text> {
       "rounds 3-8: repeat rounds 1-2",
       "round 9: (k1, [yo, slip 1] x2) twice, (purl 2) 3 times, (kfb) around",
       "round 10: knit",
+      "round 11: *k2tog*. (32 sts)",
+      "rounds 12-13: repeat round 11 [8 stitches].",
       "finish: three-needle bind-off",
       "seams: flat, raised",
       "decorations: bow, pom-poms",
