@@ -56,13 +56,31 @@ fn Row.text(self) -> Text {
   "{written(@opening)} *{written(@repeat())}* {written(@closing)}"
 }
 
-pub fn Sketch.text(self, cast_on: Int) -> Text {
+// A count that's written after the line that ends with this round.
+pub data Tally { round: Int, stitches: Int }
+
+fn tally_after(round: Int, tallies: [Tally]) -> Text {
+  tallies.first_where(tally => tally.round == round).map(tally => " ({tally.stitches} sts)") else ""
+}
+
+// Each line's first and last rounds, and its work.
+pub fn Sketch.lines(self) -> List<(Int, Int, Text)> {
+  var lines = List<(Int, Int, Text)>()
+  if @brim > 0 { lines.push((1, @brim, "purl")) }
+  for at, row in @lower { lines.push((@brim + at + 1, @brim + at + 1, row.text())) }
+  top = @brim + @lower.size + @body
+  lines.push((top - @body + 1, top, "knit"))
+  for at, row in @crown { lines.push((top + at + 1, top + at + 1, row.text())) }
+  lines
+}
+
+pub fn Sketch.text(self, cast_on: Int, tallies: [Tally] = []) -> Text {
   var text = "cast on: {cast_on}\n"
-  if @brim > 0 { text.add("rounds 1-{@brim}: purl\n") }
-  for at, row in @lower { text.add("round {@brim + at + 1}: {row.text()}\n") }
-  below = @brim + @lower.size
-  text.add("rounds {below + 1}-{below + @body}: knit\n")
-  for at, row in @crown { text.add("round {below + @body + at + 1}: {row.text()}\n") }
+  for (first, last, moves) in @lines() {
+    rounds = if first == last { "round {first}" } else { "rounds {first}-{last}" }
+    text.add("{rounds}: {moves}{tally_after(last, tallies)}\n")
+  }
+
   if @side_seam is some(seam) { text.add("seams: {seam.name}\n") }
   text + "finish: {@top.text}\ndecorations: {listed(@trims.map(trim => "{trim.name}"))}"
 }
@@ -98,7 +116,7 @@ fn work(moves: [Move], edit left: Int, edit right: Int) {
   }
 }
 
-fn Sketch.knit(self, cast_on: Int) -> Progress {
+pub fn Sketch.knit(self, cast_on: Int, tallies: [Tally] = []) -> Progress {
   var progress = Progress { counts: [cast_on], snag: none }, stitches = cast_on
   for round in @rounds() {
     if round is some(row) {
@@ -107,6 +125,11 @@ fn Sketch.knit(self, cast_on: Int) -> Progress {
 
     if stitches > 10_000 { return Progress { ..progress, snag: :too_many } }
     progress.counts.push(stitches)
+    for tally in tallies {
+      if tally.round == progress.counts.size - 1 and tally.stitches != stitches {
+        return Progress { ..progress, snag: :miscounted(tally.stitches) }
+      }
+    }
   }
 
   if @top.needs_pairs and stitches % 2 == 1 { progress.snag = :odd_finish }
@@ -114,9 +137,9 @@ fn Sketch.knit(self, cast_on: Int) -> Progress {
 }
 
 // She counts rounds until one has closed the hat. If she doesn't get to one, they all count.
-fn Sketch.depth(self, cast_on: Int) -> Int {
+fn Sketch.depth(self, cast_on: Int, tallies: [Tally] = []) -> Int {
   quarter = F64(cast_on) / 4.0
-  for round, count in @knit(cast_on).counts {
+  for round, count in @knit(cast_on, tallies).counts {
     if F64(count) < quarter { return round }
   }
 
@@ -183,8 +206,8 @@ fn Ball.height(self, rounds: Int) -> Inches {
   Inches.units(rounded(3 * rounds * @kept(), rounds_in_three_inches))
 }
 
-fn Sketch.measure(self, cast_on: Int, ball: Ball) -> Measurements? {
-  progress = @knit(cast_on)
+fn Sketch.measure(self, cast_on: Int, ball: Ball, tallies: [Tally]) -> Measurements? {
+  progress = @knit(cast_on, tallies)
   if progress.snag is not none { return none }
 
   rounds = @depth(cast_on)
@@ -390,28 +413,39 @@ fn nearest(start: Int, will_do: fn(Int) -> Bool) -> Int? {
   counts.min_by(count => ((count - start).abs(), -count))
 }
 
-fn Sketch.remedy(self, cast_on: Int, ball: Ball, band: Band) -> Remedy? {
-  if nearest(cast_on, count => fits(@measure(count, ball), band)) is some(count) {
+fn Sketch.remedy(self, cast_on: Int, ball: Ball, band: Band, tallies: [Tally]) -> Remedy? {
+  if nearest(cast_on, count => fits(@measure(count, ball, tallies), band)) is some(count) {
     return :cast_on(count)
   }
 
-  rounds = @depth(cast_on)
+  rounds = @depth(cast_on, tallies)
   if is_within(ball.height(rounds), band.tall) { return none }
   better = try nearest(rounds, count => is_within(ball.height(count), band.tall))
   if @rounds()[rounds..].is_empty() { :rounds(better) } else { :close_at(better) }
 }
 
-pub fn Sketch.report(self, cast_on: Int, ball: Ball, ward: Ward) -> Report {
-  measurements = @measure(cast_on, ball)
+pub fn Sketch.report(
+  self,
+  cast_on: Int,
+  ball: Ball,
+  ward: Ward,
+  written_in: [Tally] = [],
+) -> Report {
+  // She knits it once as it's written. If that bears out every count, she needs them no more.
+  counts = @knit(cast_on).counts
+  are_right = written_in.all(tally => counts.get(tally.round) == tally.stitches)
+  tallies: [Tally] = if are_right { [] } else { written_in }
+
+  measurements = @measure(cast_on, ball, tallies)
   fitting = ward.bands.filter(band => fits(measurements, band))
   breaches = ward.rules.breaches(self, ball)
   verdict: Verdict = if not breaches.is_empty() {
     :refused(breaches)
   } else if fitting.is_empty() {
-    :misfit(ward.bands.map(band => Advice { band, remedy: @remedy(cast_on, ball, band) }))
+    :misfit(ward.bands.map(band => Advice { band, remedy: @remedy(cast_on, ball, band, tallies) }))
   } else {
     :qualifies(fitting)
   }
 
-  Report { progress: @knit(cast_on), measurements, verdict }
+  Report { progress: @knit(cast_on, tallies), measurements, verdict }
 }

@@ -699,3 +699,42 @@ test "a count in the middle of a round is bad input" with scenarios {
     expect run_command("rounds bad") == CommandResult { exit_code: 2, stderr }
   })
 }
+
+test "right counts change no answer, on any cast-on" with scenarios {
+  command = each("rounds", "check")
+  rest = if command == "check" { " fine hospital" } else { "" }
+  option = each("", " --cast-on 60", " --cast-on 72")
+  with_examples(() => {
+    write_file("counted", counted_hat)
+    write_file("fine", "contents: 100% acrylic\nstitches per inch: 5.5")
+    expect run_command("{command} counted{rest}{option}")
+      == run_command("{command} pattern{rest}{option}")
+  })
+}
+
+test "another cast-on doesn't hide a wrong count" with scenarios {
+  pattern =
+    "cast on: 60\nrounds 1-36: knit\nround 37: *k2tog* (29 sts)\nfinish: gather\ndecorations: none"
+  stdout = """
+    This hat qualifies for no size.
+    Round 37 leaves 32 stitches, but the pattern says 29.
+
+    newborn: 12-13.5 in around, 5-6.5 in tall
+      No cast-on that works with this pattern would fit.
+
+    """
+  expect_answer(pattern, "check pattern yarn hospital --cast-on 64", 1, stdout)
+}
+
+test "a mistyped cast-on is caught by the counts, and mended by them" with scenarios {
+  pattern = counted_hat.replace("cast on: 64", "cast on: 56")
+  stdout = """
+    This hat qualifies for no size.
+    Round 28 leaves 56 stitches, but the pattern says 64.
+
+    newborn: 12-13.5 in around, 5-6.5 in tall
+      Cast on 64 stitches, and it will fit.
+
+    """
+  expect_answer(pattern, "check pattern yarn hospital", 1, stdout)
+}

@@ -34,6 +34,24 @@ pub fn Pattern.with_cast_on(self, cast_on: Count) -> Pattern {
   Pattern { ..self, cast_on }
 }
 
+pub fn Pattern.without_counts(self) -> Pattern { Pattern { ..self, stated: [] } }
+
+// Whether the knitting reaches each round that has a stated count, and leaves just that many.
+pub fn Pattern.has_right_counts(self) -> Bool {
+  counts = @without_counts().follow().counts
+  for at, stated in @stated {
+    if stated is not none and stated != counts.get(at + 1) { return false }
+  }
+
+  true
+}
+
+// Counts are written for one cast-on. If they're all right on it, they've done their job, and are
+// left out so that the pattern can be tried on others. If not, any cast-on has to meet them.
+pub fn Pattern.proofread(self) -> Pattern {
+  if @has_right_counts() { @without_counts() } else { self }
+}
+
 pub fn Pattern.has_seam(self, seam: Seam) -> Bool { @finish.seam == seam or @other_seams.has(seam) }
 
 // Yarn-overs that come one after another, which make one hole. `round` is where they end.
