@@ -92,7 +92,9 @@ pub fn Body.renumber(self, round: Int, gain: Int) -> Int {
 // Whether `after` is `before` with just its body made longer by `gain`.
 pub spec fn is_regrown(before: Pattern, after: Pattern, body: Body, gain: Int) -> Bool {
   start = body.first - 1
-  after == Pattern { ..before, rounds: after.rounds }
+  before.stated.is_empty()
+    and after.stated.is_empty()
+    and after == Pattern { ..before, rounds: after.rounds }
     and body.last <= before.rounds.size
     and body.last + gain > body.first
     and body.size() + gain >= body.turn
@@ -109,7 +111,7 @@ pub spec fn is_regrown(before: Pattern, after: Pattern, body: Body, gain: Int) -
 }
 
 pub fn with_gain(pattern: Pattern, body: Body, gain: Int) -> Pattern {
-  require body.last <= pattern.rounds.size, body.can_gain(pattern, gain)
+  require pattern.stated.is_empty(), body.last <= pattern.rounds.size, body.can_gain(pattern, gain)
 
   claim never panics
   claim is_regrown(pattern, result, body, gain)

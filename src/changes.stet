@@ -15,14 +15,20 @@ pub data Growth { body: Body, gain: Int }
 // If there's no growth, the rounds stay as they are.
 pub data Change { cast_on: Count, growth: Growth? = none }
 
+// The changed pattern states no counts, since the old ones may no longer hold.
 pub fn Change.apply(self, pattern: Pattern) -> Pattern {
   claim match @growth {
-    none => result == pattern.with_cast_on(@cast_on)
-    some(growth) => is_regrown(pattern.with_cast_on(@cast_on), result, growth.body, growth.gain)
+    none => result == pattern.recast(@cast_on)
+    some(growth) => is_regrown(pattern.recast(@cast_on), result, growth.body, growth.gain)
   }
 
-  recast = pattern.with_cast_on(@cast_on)
+  recast = pattern.recast(@cast_on)
   if @growth is some(growth) { with_gain(recast, growth.body, growth.gain) } else { recast }
+}
+
+// The new number of a round that's outside the body, or is its first or last.
+pub fn Change.renumber(self, round: Int) -> Int {
+  if @growth is some(growth) { growth.body.renumber(round, growth.gain) } else { round }
 }
 
 // A size, in the stitches and rounds of one fabric. A search asks for these too often to measure.
@@ -66,7 +72,8 @@ spec fn Growth.is_allowed(self, pattern: Pattern, possible: [Body]) -> Bool {
 
 pub spec fn Change.is_allowed(self, pattern: Pattern, possible: [Body], only: Count?) -> Bool {
   (only is none or only == @cast_on)
-    and if @growth is some(growth) { growth.is_allowed(pattern.with_cast_on(@cast_on), possible) }
+    and pattern.with_cast_on(@cast_on).has_right_counts()
+    and if @growth is some(growth) { growth.is_allowed(pattern.recast(@cast_on), possible) }
 }
 
 pub spec fn Target.takes_holes(self, pattern: Pattern) -> Bool {
@@ -85,7 +92,7 @@ pub spec fn Target.prefers(self, one: Change, other: Change, pattern: Pattern) -
   other_growth = other.growth else return false
   is_as_near
     and if one.cast_on == other.cast_on {
-      @prefers_gain(growth.gain, other_growth.gain, pattern.with_cast_on(one.cast_on).depth())
+      @prefers_gain(growth.gain, other_growth.gain, pattern.recast(one.cast_on).depth())
     }
 }
 
@@ -118,37 +125,40 @@ pub fn Target.change_for(self, pattern: Pattern, possible: [Body], only: Count?)
   // No cast-on that would do is passed over.
   prove every other: Change {
     if other.is_allowed(pattern, possible, only) and @takes(other.apply(pattern)) {
-      @tries(other.cast_on, only) and match other.growth {
-        none => fits(pattern.with_cast_on(other.cast_on), @fabric, @band)
-        some(growth) => @best_growth(pattern.with_cast_on(other.cast_on), possible) is some(best)
-          and @prefers_gain(best.gain, growth.gain, pattern.with_cast_on(other.cast_on).depth())
+      @tries(pattern, other.cast_on, only) and match other.growth {
+        none => fits(pattern.recast(other.cast_on), @fabric, @band)
+        some(growth) => @best_growth(pattern.recast(other.cast_on), possible) is some(best)
+          and @prefers_gain(best.gain, growth.gain, pattern.recast(other.cast_on).depth())
       }
     }
   }
 
   kept = nearest(
     pattern.cast_on,
-    count => @tries(count, only) and fits(pattern.with_cast_on(count), @fabric, @band),
+    count => @tries(pattern, count, only) and fits(pattern.recast(count), @fabric, @band),
   )
   if kept is some(cast_on) { return Change { cast_on } }
 
   cast_on = try nearest(
     pattern.cast_on,
-    count => @tries(count, only)
-      and @best_growth(pattern.with_cast_on(count), possible) is not none,
+    count => @tries(pattern, count, only)
+      and @best_growth(pattern.recast(count), possible) is not none,
   )
-  Change { cast_on, growth: @best_growth(pattern.with_cast_on(cast_on), possible) }
+  Change { cast_on, growth: @best_growth(pattern.recast(cast_on), possible) }
 }
 
-// Testing the brim first saves following the pattern for most counts.
-fn Target.tries(self, cast_on: Count, only: Count?) -> Bool {
-  cast_on == (only else cast_on) and @band.around.has(@fabric.width(cast_on))
+// Testing the brim first saves following the pattern for most counts. No length of body could mend
+// a wrong count, since the body leaves the number of stitches unchanged.
+fn Target.tries(self, pattern: Pattern, cast_on: Count, only: Count?) -> Bool {
+  cast_on == (only else cast_on)
+    and @band.around.has(@fabric.width(cast_on))
+    and (pattern.stated.is_empty() or pattern.with_cast_on(cast_on).has_right_counts())
 }
 
 // The body keeps its stitch count, so its length changes no other round's, and the pattern is
 // followed just once.
 fn Target.best_growth(self, pattern: Pattern, possible: [Body]) -> Growth? {
-  proved require @band.around.has(@fabric.width(pattern.cast_on))
+  proved require pattern.stated.is_empty(), @band.around.has(@fabric.width(pattern.cast_on))
 
   claim if result is some(growth) {
     growth.is_allowed(pattern, possible)

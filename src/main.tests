@@ -738,3 +738,31 @@ test "a mistyped cast-on is caught by the counts, and mended by them" with scena
     """
   expect_answer(pattern, "check pattern yarn hospital", 1, stdout)
 }
+
+test "resize keeps the counts, and makes them right for the new size" with scenarios {
+  stdout = """
+    # Resized for preemie. Washed, it's about 10.92 in around and 4.53 in tall, and stretches to 13.1 in.
+    cast on: 56
+    rounds 1-8: *k2, p2; repeat from * to end
+    rounds 9-22: knit (56 sts)
+    round 23: *k6, k2tog* (49 sts)
+    round 24: knit
+    round 25: *k5, k2tog* (42 sts)
+    round 26: knit
+    round 27: *k4, k2tog* (35 sts)
+    round 28: *k3, k2tog* (28 sts)
+    round 29: *k2, k2tog* (21 sts)
+    round 30: *k1, k2tog* (14 sts)
+    round 31: *k2tog* (7 sts)
+    finish: gather
+    decorations: none
+
+    """
+  expect_resizing(counted_hat, blend, each("preemie", "preemie --cast-on 56"), 0, stdout)
+}
+
+test "resize doesn't write over a count that has caught a slip" with scenarios {
+  pattern = each(counted_hat.replace("k6", "k2"), counted_hat.replace("(8 sts)", "(9 sts)"))
+  size = each("preemie", "newborn")
+  expect_resizing(pattern, blend, size, 1, "This pattern can't be resized for {size}.\n")
+}

@@ -85,8 +85,13 @@ fn pattern_in(form: Form) -> Pattern {
 }
 
 fn read_line(entry: Entry) -> Line {
-  (work, _) = notation.cut_count(entry.value)
-  Line { number: entry.line, rounds: read_span(entry.label), repeats: read_repeat(work) }
+  (work, count) = notation.cut_count(entry.value)
+  Line {
+    number: entry.line,
+    rounds: read_span(entry.label),
+    repeats: read_repeat(work),
+    has_count: count is not none,
+  }
 }
 
 // Returns one Round for each of `numbers`, which have to come straight after `earlier`.

@@ -36,6 +36,9 @@ pub fn Pattern.with_cast_on(self, cast_on: Count) -> Pattern {
 
 pub fn Pattern.without_counts(self) -> Pattern { Pattern { ..self, stated: [] } }
 
+// The same knitting from another cast-on, with no stated counts.
+pub fn Pattern.recast(self, cast_on: Count) -> Pattern { Pattern { ..self, cast_on, stated: [] } }
+
 // Whether the knitting reaches each round that has a stated count, and leaves just that many.
 pub fn Pattern.has_right_counts(self) -> Bool {
   counts = @without_counts().follow().counts

@@ -30,7 +30,13 @@ type Extra = Int where 0 <= it <= 4
 type Step = plain(Length) | once(Work) | many(Work, Turn) | repeat(back: Extra, Turn, extra: Extra)
 type Steps = List<Step> where 1 <= it.size <= 6
 
-data Row { first: Int, last: Int, work: Work = :knit, repeats: (Int, Int)? = none }
+data Row {
+  first: Int,
+  last: Int,
+  work: Work = :knit,
+  repeats: (Int, Int)? = none,
+  count: Int? = none,
+}
 
 fn rows_of(steps: [Step]) -> List<Row> {
   var rows = List<Row>()
@@ -61,15 +67,33 @@ fn written(rows: [Row], cast_on: Int) -> Text {
       row.work.text
     }
 
-    text.add("rounds {row.first}-{row.last}: {work}\n")
+    count = row.count.map(stitches => " ({stitches} sts)") else ""
+    text.add("rounds {row.first}-{row.last}: {work}{count}\n")
   }
 
   text + "finish: gather\ndecorations: none\n"
 }
 
+// What each round leaves, whatever the rows say.
+fn knitted(rows: [Row], cast_on: Int) -> List<Int> {
+  bare = rows.map(row => Row { ..row, count: none })
+  read_pattern(written(bare, cast_on)).follow().counts.map(count => Int(count))
+}
+
+// If her counts are all right on the cast-on that she `start`s with, she redoes them for another.
+fn recounted(rows: [Row], start: Int, cast_on: Int) -> List<Row> {
+  before = knitted(rows, start)
+  if rows.any(row => row.count is some(count) and before.get(row.last) != count) {
+    return copy rows
+  }
+
+  after = knitted(rows, cast_on)
+  rows.map(row => if row.count is none { row } else { Row { ..row, count: after.get(row.last) } })
+}
+
 // Which row is the body on this cast-on.
 fn find_body(rows: [Row], cast_on: Int) -> Int? {
-  counts = read_pattern(written(rows, cast_on)).follow().counts
+  counts = knitted(rows, cast_on)
   var found: Int? = none, most = 2
   for at, row in rows {
     var will_do = row.last < counts.size
@@ -122,7 +146,8 @@ fn slowly_resized(rows: [Row], start: Int, yarn: Yarn, hospital: Hospital, only:
     .filter(count => only is none or only == count)
     .sorted_by(count => ((count - start).abs(), -count))
   for count in counts {
-    if qualifying(written(rows, count), yarn, hospital) is not none { return written(rows, count) }
+    text = written(recounted(rows, start, count), count)
+    if qualifying(text, yarn, hospital) is not none { return text }
   }
 
   tall = hospital.bands[0].tall
@@ -131,10 +156,11 @@ fn slowly_resized(rows: [Row], start: Int, yarn: Yarn, hospital: Hospital, only:
     body_at = find_body(rows, count) else continue
     body = rows[body_at]
     turn = if body.repeats is some((from, to)) { to - from + 1 } else { 1 }
+    recast = recounted(rows, start, count)
     var best: Text? = none, least = F64.infinity()
     for length in max(2, turn)..=most_rounds {
       if length % turn != (body.last - body.first + 1) % turn { continue }
-      text = written(with_length(rows, body_at, length), count)
+      text = written(with_length(recast, body_at, length), count)
       hat = qualifying(text, yarn, hospital) else continue
       if (F64(hat.tall.units) - middle).abs() <= least {
         least = (F64(hat.tall.units) - middle).abs()
@@ -156,6 +182,10 @@ type More = Int where 0 <= it <= 9
 data Wanted { stitches: Low, more_stitches: More, head: Extra?, rounds: Low, more_rounds: More }
 
 fn expect_agreement(steps: [Step], cast_on: CastOn, wanted: Wanted, only: CastOn? = none) {
+  expect_agreement_on(rows_of(steps), cast_on, wanted, only)
+}
+
+fn expect_agreement_on(rows: [Row], cast_on: CastOn, wanted: Wanted, only: CastOn? = none) {
   yarn = worsted()
   band = Band {
     name: "doll",
@@ -172,7 +202,6 @@ fn expect_agreement(steps: [Step], cast_on: CastOn, wanted: Wanted, only: CastOn
 
   // One yarn-over is allowed, but not two together.
   hospital = Hospital { bands: [band], policy: Policy { holes: :up_to(0.25) } }
-  rows = rows_of(steps)
   draft = read_draft(written(rows, cast_on))
   resizing = resize(draft, yarn, hospital, band, only)
   is_forbidden = not hospital.policy.breaches(draft.pattern, yarn).is_empty()
@@ -202,6 +231,25 @@ test "any lines below a crown and a stem get her answer" (
 ) {
   top: List<Step> = [:once(:halved), :once(:gathered_in), :plain(9)]
   expect_agreement(steps + top, cast_on, wanted)
+}
+
+// Some rows get the count that they leave on the cast-on that was meant, and one may be off by one.
+test "any pattern with counts gets her answer" (
+  steps: Steps,
+  has_count: [Bool; 6],
+  slip_at: Extra?,
+  meant: CastOn,
+  mistyped: CastOn?,
+  wanted: Wanted,
+) {
+  var rows = rows_of(steps)
+  counts = knitted(rows, meant)
+  for at, edit row in rows {
+    slip = if slip_at == at { 1 } else { 0 }
+    if has_count[at] { row.count = (counts.get(row.last) else meant) + slip }
+  }
+
+  expect_agreement_on(rows, mistyped else meant, wanted)
 }
 
 test "a narrow round on either side of the body gets her answer" {

@@ -60,7 +60,8 @@ pub fn resize(
   hat = measure(resized, fabric) else panic("a change fits its size")
   text = rewrite(draft, change, "{note_start}{name_of(band)}. {describe_measurements(hat)}")
 
-  // She knits from the text, so that's what has to be right.
+  // She knits from the text, so that's what has to be right. A wrong count would be kept in
+  // `saved`.
   saved = read_pattern(text) catch _ { panic("a resized pattern can be read") }
   if saved != resized { panic("a resized pattern reads back as it was meant") }
   if not policy.breaches(saved, yarn).is_empty() { panic("a change adds nothing that's forbidden") }

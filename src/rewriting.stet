@@ -1,5 +1,6 @@
 // Writes a change into a knitter's own file, and leaves all else as she typed it.
 import ./changes { Change }
+import ./lines { Line }
 import ./pattern_form { Draft }
 
 // A first line that begins with this is an earlier note.
@@ -7,7 +8,7 @@ pub const note_start = "# Resized for "
 
 const digits = ascii_set("0123456789")
 
-// `note` is one line, with no ending.
+// `note` is one line, with no ending. The changed pattern has to be one that can be knitted.
 pub fn rewrite(draft: Draft, change: Change, note: Str) -> Text {
   // A byte-order mark is only read at the very start, so it can't follow the note.
   (marks, text) = cut_marks(draft.text)
@@ -17,19 +18,27 @@ pub fn rewrite(draft: Draft, change: Change, note: Str) -> Text {
   cast_on_at = draft.cast_on_line - 1
   typed[cast_on_at] = with_numbers(typed[cast_on_at], _ => change.cast_on)
 
-  if change.growth is some(growth) {
-    for line in draft.lines {
-      // Unless the line repeats other rounds, the numbers after its colon count stitches.
-      old_line = typed[line.number - 1]
-      end = if line.repeats is none { old_line.find_or_end(':') } else { old_line.size }
-      renumbered = with_numbers(old_line[..end], round => growth.body.renumber(round, growth.gain))
-      typed[line.number - 1] = renumbered + old_line[end..]
-    }
+  counts = change.apply(draft.pattern).follow().counts
+  for line in draft.lines {
+    (work, count) = cut_count(typed[line.number - 1], line)
+
+    // Unless the line repeats other rounds, the numbers after its colon count stitches.
+    end = if line.repeats is none { work.find_or_end(':') } else { work.size }
+    renumbered = with_numbers(work[..end], round => change.renumber(round))
+    recounted = with_numbers(count, _ => counts[change.renumber(line.rounds.last)])
+    typed[line.number - 1] = "{renumbered}{work[end..]}{recounted}"
   }
 
   ending = if typed[0].ends_with("\r") { "\r\n" } else { "\n" }
   if typed[0].starts_with(note_start) { typed.remove(0) }
   "{marks}{note}{ending}{typed.join("\n")}"
+}
+
+// A line's count is in its last pair of brackets.
+fn cut_count(typed: Str, line: Line) -> (Str, Str) {
+  if not line.has_count { return (typed, "") }
+  start = typed.bytes.find_last_where(byte => byte is '(' | '[') else panic("a count has brackets")
+  (typed[..start], typed[start..])
 }
 
 fn cut_marks(text: Str) -> (Str, Str) {

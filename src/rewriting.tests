@@ -52,6 +52,30 @@ test "the rounds after the body are renumbered, and so are repeats of them" {
   expect rewritten(text, grown(3, 8, 90)) == expected
 }
 
+test "each count is worked out afresh, and isn't taken for a round" {
+  text = """
+    cast on: 16
+    rounds 1-4: [k2] to end. [16 STS]
+    round 5: (k2, k2tog) around ( 12 stitches ).
+    rounds 6-7: repeat round 1(012 sts)
+    round 8: *k2, p1*
+    rounds 9-10: repeat round 8 [12 st]
+    {ending}
+    """
+  expected = """
+    {note}
+    cast on: 8
+    rounds 1-4: [k2] to end. [8 STS]
+    round 5: (k2, k2tog) around ( 6 stitches ).
+    rounds 6-97: repeat round 1(6 sts)
+    round 98: *k2, p1*
+    rounds 99-100: repeat round 98 [6 st]
+    {ending}
+    """
+  expect rewritten(text, grown(6, 7, 90)) == expected
+  expect rewritten(text, Change { cast_on: 16 }) == "{note}\n{text}"
+}
+
 test "only a number that changes loses its leading zeros" {
   expect rewritten("cast on: 08\nrounds 01-09: knit\nround 10: purl\n{ending}", grown(1, 9, -7))
     == "{note}\ncast on: 08\nrounds 01-2: knit\nround 3: purl\n{ending}"
