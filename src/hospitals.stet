@@ -2,7 +2,7 @@
 import ./advice { Advice, advise, is_preferred }
 import ./bans { covers }
 import ./holes { is_hole, spiral }
-import ./patterns { Pattern, Progress }
+import ./patterns { Pattern, Progress, counts_only_stop_the_knitting }
 import ./policies { Breach, Policy, is_safe, no_wide_hole_is_allowed }
 import ./rounds { Count }
 import ./sizes { Band, Measurements, measure }
@@ -112,6 +112,47 @@ pub proof fn no_cast_on_is_overlooked(
       }
     }
   }
+}
+
+// A pattern that gives a wrong count qualifies for no size, whether or not it's proofread. Another
+// cast-on can only qualify if every count is right on that one.
+pub proof fn no_wrong_count_qualifies(
+  hospital: Hospital,
+  pattern: Pattern,
+  yarn: Yarn,
+  cast_on: Count,
+) {
+  require not pattern.has_right_counts()
+
+  claim pattern.proofread() == pattern
+  claim if hospital.judge(pattern, yarn) returns report {
+    report.verdict is not :qualifies(_) and report.measurements is none
+  }
+
+  claim if hospital.judge(pattern.with_cast_on(cast_on), yarn) returns report {
+    if report.verdict is :qualifies(_) { pattern.with_cast_on(cast_on).has_right_counts() }
+  }
+
+  counts_only_stop_the_knitting(pattern)
+  counts_only_stop_the_knitting(pattern.with_cast_on(cast_on))
+}
+
+// Right counts change neither a hat's measurements nor its sizes. Once it's proofread, they change
+// nothing at all.
+pub proof fn right_counts_change_nothing(hospital: Hospital, pattern: Pattern, yarn: Yarn) {
+  require pattern.has_right_counts()
+
+  spec plain = Pattern { ..pattern, stated: [] }
+  claim pattern.proofread() == plain
+  claim if hospital.judge(pattern, yarn) returns report {
+    if hospital.judge(plain, yarn) returns plain_report {
+      report.measurements == plain_report.measurements
+        and (report.verdict == plain_report.verdict
+          or (report.verdict is :misfit(_) and plain_report.verdict is :misfit(_)))
+    }
+  }
+
+  counts_only_stop_the_knitting(pattern)
 }
 
 // Nobody is told that a giant hat will do. No round of one that qualifies is over twice as far

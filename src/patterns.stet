@@ -41,8 +41,13 @@ pub fn Pattern.recast(self, cast_on: Count) -> Pattern { Pattern { ..self, cast_
 
 // Whether the knitting reaches each round that has a stated count, and leaves just that many.
 pub fn Pattern.has_right_counts(self) -> Bool {
+  claim result
+    == every round in 1..=@stated.size { @agrees(@without_counts().follow().counts, round) }
+
   counts = @without_counts().follow().counts
   for at, stated in @stated {
+    invariant every round in 1..=at { @agrees(counts, round) }
+
     if stated is not none and stated != counts.get(at + 1) { return false }
   }
 
@@ -212,4 +217,37 @@ pub fn Pattern.follow(self) -> Progress {
   }
 
   Progress { counts, snag: if @finish.pairs and stitches % 2 == 1 { :odd_finish } else { none } }
+}
+
+// Counts change nothing in the knitting, except to stop it if one is wrong.
+pub proof fn counts_only_stop_the_knitting(pattern: Pattern) {
+  spec plain = pattern.without_counts()
+  claim if pattern.has_right_counts() {
+    pattern.follow() == plain.follow()
+  } else {
+    pattern.follow().snag is not none
+  }
+
+  counts = pattern.follow().counts
+  plain_counts = plain.follow().counts
+  rounds = min(counts.size, plain_counts.size) - 1
+  same_rounds_give_same_counts(pattern, plain, counts, plain_counts, rounds)
+}
+
+pub proof fn same_rounds_give_same_counts(
+  one: Pattern,
+  other: Pattern,
+  counts: [Count],
+  other_counts: [Count],
+  rounds: Size,
+) {
+  require one.gives(counts), other.gives(other_counts)
+  require rounds < counts.size, rounds < other_counts.size, counts[0] == other_counts[0]
+  require every at in 0..rounds { one.rounds[at] == other.rounds[at] }
+
+  claim every at in 0..=rounds { counts[at] == other_counts[at] }
+
+  if rounds > 0 {
+    same_rounds_give_same_counts(one, other, counts, other_counts, rounds - 1)
+  }
 }

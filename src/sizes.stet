@@ -1,5 +1,5 @@
 // A hat's measurements, and the size bands that they're held against.
-import ./patterns { Pattern }
+import ./patterns { Pattern, same_rounds_give_same_counts }
 import ./yarns { Fabric, Inches, lengths_are_in_order, width_at_most_doubles }
 import ./rounds { Count }
 
@@ -109,24 +109,6 @@ pub proof fn a_stem_changes_nothing(one: Pattern, other: Pattern, fabric: Fabric
   same_rounds_give_same_counts(one, other, one.follow().counts, other.follow().counts, closed)
   prove one.depth() <= closed and other.depth() <= closed
   prove one.depth() == other.depth()
-}
-
-proof fn same_rounds_give_same_counts(
-  one: Pattern,
-  other: Pattern,
-  counts: [Count],
-  other_counts: [Count],
-  rounds: Size,
-) {
-  require one.gives(counts), other.gives(other_counts)
-  require rounds < counts.size, rounds < other_counts.size, counts[0] == other_counts[0]
-  require every at in 0..rounds { one.rounds[at] == other.rounds[at] }
-
-  claim every at in 0..=rounds { counts[at] == other_counts[at] }
-
-  if rounds > 0 {
-    same_rounds_give_same_counts(one, other, counts, other_counts, rounds - 1)
-  }
 }
 
 pub type Miss = too_narrow | too_wide | too_short | too_tall | too_stiff
