@@ -285,6 +285,8 @@ proof fn length_decides_fit(
   claim fits(after, target.fabric, target.band) == target.would_fit(before, body, gain)
 
   shape_is_kept(before, after, body, gain, target.fewest)
+
+  // The new pattern's counts are all that its fit depends on.
   fit_goes_by_counts(target, after)
 }
 

@@ -134,7 +134,6 @@ pub proof fn no_wrong_count_qualifies(
   }
 
   counts_only_stop_the_knitting(pattern)
-  counts_only_stop_the_knitting(pattern.with_cast_on(cast_on))
 }
 
 // Right counts change neither a hat's measurements nor its sizes. Once it's proofread, they change

@@ -46,8 +46,6 @@ pub fn Pattern.has_right_counts(self) -> Bool {
 
   counts = @without_counts().follow().counts
   for at, stated in @stated {
-    invariant every round in 1..=at { @agrees(counts, round) }
-
     if stated is not none and stated != counts.get(at + 1) { return false }
   }
 

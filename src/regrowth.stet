@@ -22,6 +22,7 @@ pub proof fn counts_are_kept(before: Pattern, after: Pattern, body: Body, gain: 
   prove every round in 0..counts.size + gain {
     round < new_counts.size and new_counts[round] == counts[old_round(round, body, gain)]
   } by {
+    // This goes round by round, up from the cast-on.
     count_is_kept(before, after, body, gain, round)
   }
 
