@@ -70,8 +70,11 @@ pub fn Round.repeats_over(self, stitches: Count) -> Count? {
     return if spare == 0 { 1 } else { none }
   }
 
-  if spare < @repeat.uses or spare % @repeat.uses != 0 { return none }
-  spare / @repeat.uses
+  if spare < @repeat.uses { return none }
+
+  // Searches spend most of their time here, so it divides just once.
+  times = spare / @repeat.uses
+  if times * @repeat.uses == spare { times } else { none }
 }
 
 // The stitches that the round leaves, or none if it can't use exactly the ones that it's given.
