@@ -45,8 +45,8 @@ name that isn't known is refused, with a list of those that are.
     round 2: *p1, k1; repeat from * to end
     rounds 3-8: repeat rounds 1-2
     rounds 9-35: knit
-    round 36: ssk, knit to last 2 sts, k2tog
-    round 37: (k1, yo, k2tog) twice, *k2tog*
+    round 36: ssk, knit to last 2 sts, k2tog (62 sts)
+    round 37: (k1, yo, k2tog) twice, *k2tog* (34 sts)
     finish: gather
     seams: none
     decorations: bow, flower
@@ -86,6 +86,28 @@ name that isn't known is refused, with a list of those that are.
   or `all`, and `animal`, `plant` and `synthetic` stand for groups of fibers.
 - `seams` is `none`, `flat` or `any`. `holes` is `none`, `up to` a width, or `any`.
 
+## Counts after a round
+Any line of rounds, including a `repeat rounds` line, may end with one count:
+
+    round 29: *k6, k2tog* (56 sts)
+    rounds 30-33: repeat rounds 27-28 [56 stitches].
+
+That's a whole number from 1 to 10,000 and then `st`, `sts`, `stitch` or `stitches`, in round or square
+brackets. One full stop may come just before or just after it. A count anywhere else, a second count and
+a bare `(56)` are refused. It says how many stitches the line's last round leaves, and a line that
+repeats those rounds doesn't take it on.
+
+If it's wrong, the knitting stops after that round, and the hat qualifies for no size. `check` says so
+in place of the measurements, and `rounds` after listing that round:
+
+    Round 29 leaves 48 stitches, but the pattern says 56.
+
+Counts are checked on the cast-on that's in the file.
+- If they're all right, `--cast-on` and the suggestions work just as they would without them, and
+  `resize` rewrites them. If you type another cast-on into the file, change the counts with it.
+- If one is wrong or the knitting doesn't reach it, another cast-on will only do if it meets them all
+  as they're typed. So a mistyped cast-on can be mended, but `resize` never writes over a wrong count.
+
 ## Where a hat closes
 A hat closes at the first round that leaves fewer than a quarter of its cast-on. Exactly a quarter is
 still open. The rounds that count are those up to and including that one, or all of them if it never
@@ -120,9 +142,9 @@ If there's no such line, only the cast-on may change. The body keeps at least tw
 Ties go to the larger count and the longer body. With `--cast-on N`, only N is tried.
 
 A note of the new measurements comes first, in place of a first line that begins `# Resized for `. Then
-comes your file, with the new cast-on and its rounds renumbered. All else stays as you typed it, so a
-comment may still name an old round. If anything is forbidden, you get just what `check` prints, and if
-nothing would qualify, "This pattern can't be resized for preemie."
+comes your file, with the new cast-on, its rounds renumbered and its counts worked out afresh. All else
+stays as you typed it, so a comment may still name an old round. If anything is forbidden, you get just
+what `check` prints, and if nothing would qualify, "This pattern can't be resized for preemie."
 
 ## Limits
 - The body is picked by that rule alone, so it may be the ribbing. The crown is never redesigned.
@@ -154,6 +176,9 @@ A reader fails with a `Mistake`, which has a message and a line number. The verd
 are plain data, so they can also be built without any text. A hospital's `Policy` has `allowed_fibers`
 and `forbidden_fibers`, which cover the kinds of wool and viscose just as the written lists do.
 
+A pattern's `stated` counts have to be met on any cast-on. `proofread()` leaves them out if they're all
+right on its own, and the readers call that for you.
+
 To resize, call `resize(read_draft(text), yarn, hospital, read_size("preemie", hospital))`, from
 src/resizing.stet. A `Draft` is a pattern together with its text. The answer is `:resized(text, hat)`,
 `:refused(report)` or `:impossible`, and `only: 80` tries just that cast-on.
@@ -172,8 +197,12 @@ which fiber or decoration a single name stands for are only tested.
 
 **About the pattern, yarn and rules as they were read.**
 - Each round uses exactly the stitches that the one before it left. The counting stops only at a round
-  that can't, at more than 10,000 stitches, or at a finish that needs an even number. Such a pattern
-  qualifies for no size.
+  that can't, at more than 10,000 stitches, after the first round whose count is wrong, or at a finish
+  that needs an even number. Such a pattern qualifies for no size.
+- A pattern with a wrong count has no measurements and qualifies for no size. On another cast-on, it
+  can only qualify if every count is right on that one.
+- Right counts change neither a hat's sizes nor its measurements. Proofreading leaves the counts out
+  just when they're all right, and changes nothing else.
 - A forbidden fiber, decoration or seam fails the hat whatever its size, and is named. So does a fiber
   that isn't allowed. A rule about wool covers superwash wool, and one about viscose covers bamboo. No
   other fiber, decoration or seam is named.
@@ -195,8 +224,9 @@ which fiber or decoration a single name stands for are only tested.
   wide enough and stretches far enough, and no hole is too wide, even in a stem. Above the lowest
   third, this only shows that the rounds before the closing one keep a quarter of the cast-on.
 - A suggested cast-on is a whole number that works with every round and the finish, and the hat then
-  qualifies for that size. If an allowed hat fits no size, each size that any cast-on up to 10,000
-  would qualify it for gets the nearest such count, and a tie goes to the larger.
+  qualifies for that size, leaving aside any counts that were right on the old one. If an allowed hat
+  fits no size, each size that any cast-on up to 10,000 would qualify it for gets the nearest such
+  count, and a tie goes to the larger.
 - Other rounds are suggested only for a size that no cast-on would fit, and that the rounds that count
   are the wrong height for. If any number up to 10,000 gives the right height, the nearest to theirs
   is suggested, as the round to close at just when rounds follow the closing one. The hat may still
@@ -207,15 +237,17 @@ which fiber or decoration a single name stands for are only tested.
 - The body is the line that the rule above picks, and its length stays within that rule's limits.
 - The new cast-on and length fit the size. Every round outside the body is the same and in the same
   order, and so are the finish, seams and decorations.
+- If the counts weren't all right, the new cast-on is one on which they are, as they were typed.
 - If any cast-on and length of body would qualify, the answer is never that it can't be resized. The
   one that's picked is the first by the order above.
 - Two things are checked on every call, which stops the program if either fails: that the new text
-  reads back as that very pattern, and that it has no forbidden hole. So the text that you get
-  qualifies for that size, with the measurements that the library gives with it.
+  reads back as that very pattern with no wrong count, and that it has no forbidden hole. So the text
+  that you get qualifies for that size, with the measurements that the library gives with it.
 
 ## What's only tested
-- The rest of reading the three files: sizes, numbers, rounds and their repeats, the finish and a
-  pattern's seams. A stray word is tried at every position of every kind of line.
+- The rest of reading the three files: sizes, numbers, rounds and their repeats, a count and the round
+  that it belongs to, the finish and a pattern's seams. A stray word is tried at every position of
+  every kind of line.
 - The tables: how many stitches each kind of stitch uses and makes, what each finish needs and leaves,
   and each fiber's names, group and figures. Every name is tried against every other. The figures
   haven't been checked against real yarn.
@@ -223,7 +255,8 @@ which fiber or decoration a single name stands for are only tested.
 - The wording of reports, including which round is named as more than twice the cast-on, and when
   they say where the hat closes.
 - For resizing: which rounds each line gives and repeats, finding the size by its name, the wording of
-  the note, that the rest of the file stays as it was typed, and that those two checks never fail.
+  the note, that every count is kept, that the rest of the file stays as it was typed, and that those
+  two checks never fail.
 - The command.
 
 Generated patterns, yarns and hospitals are also given to the library as text, and its whole report is
