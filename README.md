@@ -106,7 +106,8 @@ Counts are checked on the cast-on that's in the file.
 - If they're all right, `--cast-on` and the suggestions work just as they would without them, and
   `resize` rewrites them. If you type another cast-on into the file, change the counts with it.
 - If one is wrong or the knitting doesn't reach it, another cast-on will only do if it meets them all
-  as they're typed. So a mistyped cast-on can be mended, but `resize` never writes over a wrong count.
+  as they're typed. So a mistyped cast-on can be mended. But a mistyped round may also meet them on
+  another cast-on, and `resize` then uses that one with no warning. Run `check` before you resize.
 
 ## Where a hat closes
 A hat closes at the first round that leaves fewer than a quarter of its cast-on. Exactly a quarter is
@@ -195,54 +196,69 @@ which fiber or decoration a single name stands for are only tested.
 - The hospital's rule for seams is read as it's written, and so is the kind of its rule for holes.
   Reading the width after `up to` is only tested.
 
-**About the pattern, yarn and rules as they were read.**
-- Each round uses exactly the stitches that the one before it left. The counting stops only at a round
-  that can't, at more than 10,000 stitches, after the first round whose count is wrong, or at a finish
-  that needs an even number. Such a pattern qualifies for no size.
-- A pattern with a wrong count has no measurements and qualifies for no size. On another cast-on, it
-  can only qualify if every count is right on that one.
-- Right counts change neither a hat's sizes nor its measurements. Proofreading leaves the counts out
-  just when they're all right, and changes nothing else.
+**The rest is about the pattern, yarn and rules once they've been read.** Reading them is mostly only
+tested, so these proofs wouldn't catch a round or a count that was misread.
+
+**Stitch counts**
+- Each round uses exactly the stitches that the one before it left.
+- The knitting stops only at a round that can't do that or would leave more than 10,000 stitches, after
+  the first round whose count is wrong, or at a finish that needs an even number and doesn't get one.
+  The hat then has no measurements, and qualifies for no size.
+- A pattern with a wrong count qualifies for no size. Another cast-on can only qualify if it meets every
+  count as it was typed. That doesn't show that the cast-on was the slip.
+- Right counts change neither a hat's sizes nor its measurements. Counts are set aside, so that other
+  cast-ons can be tried, only when they're all right.
+
+**What's forbidden**
 - A forbidden fiber, decoration or seam fails the hat whatever its size, and is named. So does a fiber
   that isn't allowed. A rule about wool covers superwash wool, and one about viscose covers bamboo. No
   other fiber, decoration or seam is named.
-- On any cast-on, no run of yarn-overs is longer than the hole that's found. That hole is really there
-  if each repeat is worked at least twice. It fails the hat exactly when holes are forbidden, or its
-  stretched width is over the limit.
-- Each estimate is the nearest hundredth to what NOTES.md gives, for any gauge, blend or swatch. The
-  brim is the cast-on edge, and the height is that of the rounds that count. The narrowest and
+- On any cast-on, no run of yarn-overs is longer than the hole that's found, even in a stem. That hole
+  is really there if each repeat is worked at least twice. It fails the hat exactly when holes are
+  forbidden, or its stretched width is over the limit.
+
+**Measurements and sizes**
+- Each estimate follows the rules in NOTES.md to the nearest hundredth, for any gauge, blend or swatch.
+  The brim is the cast-on edge, and the height is that of the rounds that count. The narrowest and
   stretched widths are those of the round in their lowest third that has the fewest stitches.
 - Two hats that are knitted alike until they close, and can both be measured, measure the same.
 - More stitches never make a round narrower, and nor does stretching. More rounds that count never
   make a hat shorter.
-- A hat with a round of more than twice its cast-on qualifies for no size. So no round of a hat that
-  qualifies is estimated at over twice as far around as its size allows, plus 0.01 in for rounding.
+- A hat with a round of more than twice its cast-on qualifies for no size.
 - Any other hat that can be knitted and breaks no rule qualifies for just those sizes whose bands hold
   its estimated measurements.
-- Rounding a length never lets a hat through by more than 0.005 in. Within that, one that qualifies is
-  the right height up to where it closes, its brim isn't too loose, every round in its lowest third is
-  wide enough and stretches far enough, and no hole is too wide, even in a stem. Above the lowest
-  third, this only shows that the rounds before the closing one keep a quarter of the cast-on.
-- A suggested cast-on is a whole number that works with every round and the finish, and the hat then
-  qualifies for that size, leaving aside any counts that were right on the old one. If an allowed hat
-  fits no size, each size that any cast-on up to 10,000 would qualify it for gets the nearest such
-  count, and a tie goes to the larger.
-- Other rounds are suggested only for a size that no cast-on would fit, and that the rounds that count
-  are the wrong height for. If any number up to 10,000 gives the right height, the nearest to theirs
-  is suggested, as the round to close at just when rounds follow the closing one. The hat may still
-  miss in other ways.
+- A hat that qualifies is the right height up to where it closes, and its brim isn't too loose. Every
+  round in its lowest third is wide enough and stretches far enough, and no hole is too wide. Rounding
+  a length lets it miss these by at most 0.005 in.
+- No round of it is over twice as far around as its size allows, plus 0.01 in for rounding. But it may
+  double straight after the cast-on, or narrow to a quarter of the cast-on above the lowest third, and
+  still qualify.
 
-**About resizing, given the pattern's lines as they were read.**
-- It's refused exactly when something is forbidden.
-- The body is the line that the rule above picks, and its length stays within that rule's limits.
+**Advice**
+- A suggested cast-on is a whole number that works with every round and the finish, and the hat then
+  qualifies for that size. If you type it into a file that has counts, they may have to change too.
+- If a hat breaks no rule but fits no size, each size gets the nearest cast-on up to 10,000 that would
+  qualify, if there is one. A tie goes to the larger.
+- Another number of rounds is suggested only if no cast-on would fit the size and the height is wrong.
+  It's the nearest number up to 10,000 that gives the right height, if there is one. It's the round to
+  close at if rounds follow the closing one, and otherwise the total. The hat may still miss in other
+  ways.
+- If the knitting stops before the hat closes, as at a wrong count, that height includes any stem. So
+  a hat of the right height may be told to lose rounds. Mend what stopped it, and check again first.
+
+**Resizing**
+- You're told that the hat can't be accepted exactly when something is forbidden.
+- The body is the line that the rule under "Resizing" picks, and its length stays within that rule's
+  limits.
 - The new cast-on and length fit the size. Every round outside the body is the same and in the same
   order, and so are the finish, seams and decorations.
-- If the counts weren't all right, the new cast-on is one on which they are, as they were typed.
-- If any cast-on and length of body would qualify, the answer is never that it can't be resized. The
-  one that's picked is the first by the order above.
-- Two things are checked on every call, which stops the program if either fails: that the new text
-  reads back as that very pattern with no wrong count, and that it has no forbidden hole. So the text
-  that you get qualifies for that size, with the measurements that the library gives with it.
+- If the counts aren't all right, only a cast-on that meets them as they were typed is used.
+- Within that, and any `--cast-on`, you get a pattern if any cast-on and length of body would qualify.
+  It's the first by the order under "Resizing".
+- The text that you get qualifies for that size, with the measurements that the library gives with it.
+  This rests on two things that aren't proved, but checked on every call: that the text reads back as
+  the pattern that was picked, with no wrong count, and that it has no forbidden hole. If either fails,
+  the program stops.
 
 ## What's only tested
 - The rest of reading the three files: sizes, numbers, rounds and their repeats, a count and the round
