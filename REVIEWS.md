@@ -51,3 +51,60 @@ round that decreases.
    - `*kfb*` in round 1, 32 plain rounds and four of `*k2tog*`. Most of it is 25 in around.
    - 12 plain rounds, two of `*k2tog*` and 21 plain rounds. A head goes in about 2 in.
    - 37 plain rounds, with the crown left out.
+
+## 2027-01-09, at c5f6a7d
+**No bug was found.** This review looked where the one above didn't, and adds four questions to its four.
+
+What I tried:
+- 40,000 rounds made of stitches, brackets and stray words. A separate reader agreed on which are
+  refused, and on the stitches that the others leave. The build from before counts printed the same.
+- 20,000 lace patterns with repeats of repeats, hole limits and mixed line endings, many with a damaged
+  character or cut short. None panicked. Each of the 3,763 that were resized qualified with the
+  measurements in its note, and didn't change when it was resized again.
+- The library: README.md's sample, and hand-built hospitals, bands and patterns, with empty lists,
+  duplicates, negative lengths and line breaks in a size's name.
+- About 30 odd names of sizes, the extremes of gauge, shrinkage and bands, odd options, a closed output,
+  and each file in examples/ cut short at every byte.
+- 10,000 sizes (0.4 s), a million comments (0.4 s), and the largest pattern with every stitch spelled
+  out. That's a file of 400 MB, and took 11 s and 1.9 GB to resize.
+
+### For the owner to decide
+These are documented, and use yarn.txt and hospital.txt in examples/. Each pattern ends with
+`finish: gather` and `decorations: none`.
+
+5. **Should `resize` be able to pick a stem as the body?** A stem of a quarter of the cast-on is still
+   open, so it can be the body, and then it's all that grows:
+
+       cast on: 64
+       rounds 1-12: knit
+       rounds 13-14: *k2tog*
+       rounds 15-27: knit
+       round 28: *k2tog*
+
+   `resize ... newborn` exits with 0, and prints `rounds 15-37: knit` under a note of "5.56 in tall".
+   Those rounds have 16 stitches, so a head still goes in about 2 in. README.md says that such a stem
+   counts, but of the body it warns only that it may be the ribbing. A line of `*sl1*` is lengthened in
+   the same way.
+6. **Should a suggested cast-on be allowed to undo the closing?** Here the decreases are fixed in number:
+
+       cast on: 48
+       rounds 1-18: knit
+       rounds 19-28: k2tog 4, knit to end
+       rounds 29-40: knit
+
+   `check` says that it's 4.1 in tall and too short for newborn, that what comes after round 28 adds no
+   height, and then "Cast on 62 stitches, and it will fit". On 62 the stem has 22 stitches, so the hat
+   never closes, and it qualifies at 5.85 in. It's no deeper than before, since that stem is about 4 in
+   around. The ticket on closing asked for each cast-on to be judged in this way.
+7. **Should `resize` warn that comments may be out of date?** Put
+   `# Change to double-pointed needles at round 29` in pattern.txt, and resize it for preemie. The
+   comment stays, though the crown now starts at round 23. And if a title is typed above an earlier
+   note, resizing for newborn keeps "# Resized for preemie" and its measurements, two lines below the
+   new note.
+8. **Are these other limits still wanted?** Each hat qualifies for newborn with no warning. Earlier
+   tickets settled the first two.
+   - 100% rayon where bamboo is forbidden, merino where superwash wool is, and lyocell where rayon is.
+     These had 4.75 stitches per inch and `stretch: 20%`.
+   - pattern.txt with a 20-round cord on top, where `topknot` and `tie` are forbidden.
+   - pattern.txt with its whole body in `*k2, p2*`. It's "12.48 in around", just as in plain knitting,
+     though ribbing pulls in.
