@@ -564,11 +564,11 @@ const counted_hat = """
 const wool_blend = "contents: 80% acrylic, 20% wool\nstitches per inch: 5\n"
 
 // Checks a pattern for the example hospital.
-fn expect_check(pattern: Str, yarn: Str, exit_code: u8, stdout: Str) {
+fn expect_check(pattern: Str, yarn: Str, exit_code: u8, stdout: Str, option: Str = "") {
   with_examples(() => {
     write_file("pattern", pattern)
     write_file("yarn", yarn)
-    expect run_command("check pattern yarn hospital") == CommandResult { exit_code, stdout }
+    expect run_command("check pattern yarn hospital{option}") == CommandResult { exit_code, stdout }
   })
 }
 
@@ -765,4 +765,40 @@ test "resize doesn't write over a count that has caught a slip" with scenarios {
   pattern = each(counted_hat.replace("k6", "k2"), counted_hat.replace("(8 sts)", "(9 sts)"))
   size = each("preemie", "newborn")
   expect_resizing(pattern, blend, size, 1, "This pattern can't be resized for {size}.\n")
+}
+
+const mend = "Mend the pattern so that its counts are right on its own cast-on, and check again."
+
+// Its counts are right if round 31 is `*k5, k2tog*`.
+fn hat_on_56(round_31: Str) -> Text {
+  """
+    cast on: 56
+    rounds 1-8: *k2, p2*
+    rounds 9-30: knit
+    round 31: {round_31} (48 sts)
+    round 32: *k4, k2tog* (40 sts)
+    round 33: *k3, k2tog* (32 sts)
+    round 34: *k2, k2tog* (24 sts)
+    round 35: *k1, k2tog* (16 sts)
+    round 36: *k2tog* (8 sts)
+    finish: gather
+    decorations: none
+
+    """
+}
+
+// The first slip meets every count on 64 stitches, and the second on 60.
+test "a mistyped round is named, though another cast-on would meet its counts" with scenarios {
+  (round_31, snag) = each(
+    ("*k2, k2tog*", "Round 31 leaves 42 stitches, but the pattern says 48."),
+    ("*k3, k2tog*", "Round 31 starts with 56 stitches, but needs a multiple of 5."),
+  )
+  yarn = each(blend, "contents: 100% acrylic\nstitches per inch: 5\n")
+  option = each("", " --cast-on 60", " --cast-on 64")
+  stdout = "This hat qualifies for no size.\n{snag}\n{mend}\n"
+  if each("check", "resize") == "check" {
+    expect_check(hat_on_56(round_31), yarn, 1, stdout, option)
+  } else {
+    expect_resizing(hat_on_56(round_31), yarn, "newborn{option}", 1, stdout)
+  }
 }
