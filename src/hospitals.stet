@@ -48,6 +48,9 @@ pub fn Hospital.judge(self, pattern: Pattern, yarn: Yarn) -> Report {
   claim result.progress == pattern.follow()
   claim if result.verdict is :qualifies(_) { result.progress.snag is none }
 
+  // She gets a size or any advice only once her counts are right, since any line may be the slip.
+  claim if result.verdict is :qualifies(_) | :misfit(_) { pattern.has_right_counts() }
+
   // A hat qualifies only if no round leaves more than twice its cast-on.
   claim if result.verdict is :qualifies(_) {
     every count in result.progress.counts { count <= 2 * pattern.cast_on }

@@ -136,6 +136,30 @@ pub fn Sketch.knit(self, cast_on: Int, tallies: [Tally] = []) -> Progress {
   progress
 }
 
+// Some lines get the count that they leave on the cast-on that was `meant`, give or take a stitch.
+// A line that the knitting doesn't reach gets any count.
+pub fn Sketch.tallies(self, meant: Int, slips: [Nudge?]) -> List<Tally> {
+  counts = @knit(meant).counts
+  var tallies = List<Tally>()
+  for at, (_, round, _) in @lines() {
+    slip = slips[at] else continue
+    tallies.push(Tally { round, stitches: max((counts.get(round) else meant) + slip, 1) })
+  }
+
+  tallies
+}
+
+// She knits it once as it's written, to see whether that bears out every count.
+pub fn Sketch.bears_out(self, cast_on: Int, tallies: [Tally]) -> Bool {
+  counts = @knit(cast_on).counts
+  tallies.all(tally => counts.get(tally.round) == tally.stitches)
+}
+
+// With at most four lines, it's likelier to come out even.
+pub fn Sketch.shortened(self) -> Sketch {
+  Sketch { ..self, lower: @lower.first_items(1), crown: @crown.first_items(1) }
+}
+
 // She counts rounds until one has closed the hat. If she doesn't get to one, they all count.
 fn Sketch.depth(self, cast_on: Int, tallies: [Tally] = []) -> Int {
   quarter = F64(cast_on) / 4.0
@@ -431,10 +455,8 @@ pub fn Sketch.report(
   ward: Ward,
   written_in: [Tally] = [],
 ) -> Report {
-  // She knits it once as it's written. If that bears out every count, she needs them no more.
-  counts = @knit(cast_on).counts
-  are_right = written_in.all(tally => counts.get(tally.round) == tally.stitches)
-  tallies: [Tally] = if are_right { [] } else { written_in }
+  // If every count is right, she needs them no more.
+  tallies: [Tally] = if @bears_out(cast_on, written_in) { [] } else { written_in }
 
   measurements = @measure(cast_on, ball, tallies)
   fitting = ward.bands.filter(band => fits(measurements, band))

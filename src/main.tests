@@ -1,5 +1,6 @@
 // These tests run the real main on a simulated machine that holds the files in examples/.
 import server/scenarios { CommandResult, read_file, run_command, write_file }
+import ./knitter { Ball, CastOn, NearSize, Nudge, Sketch, Ward }
 
 const example_pattern: [u8] = embed "../examples/pattern.txt"
 const example_yarn: [u8] = embed "../examples/yarn.txt"
@@ -801,4 +802,33 @@ test "a mistyped round is named, though another cast-on would meet its counts" w
   } else {
     expect_resizing(hat_on_56(round_31), yarn, "newborn{option}", 1, stdout)
   }
+}
+
+// The size is near the hat that the counts were written for, so they could often be met.
+test "whatever was mistyped, no command or cast-on gets past counts that aren't right" (
+  drawn: Sketch,
+  meant: CastOn,
+  mistyped: CastOn?,
+  slips: [Nudge?; 4],
+  other: CastOn,
+  ball: Ball,
+  size: NearSize,
+) with scenarios {
+  sketch = drawn.shortened()
+  tallies = sketch.tallies(meant, slips)
+  cast_on = mistyped else meant
+  if sketch.bears_out(cast_on, tallies) { return }
+
+  scenarios.run(main, autostart: false, () => {
+    write_file("pattern", sketch.text(cast_on, tallies))
+    write_file("yarn", ball.text())
+    write_file("hospital", Ward { bands: [size.band("doll", sketch, meant, ball)] }.text())
+    snag = run_command("rounds pattern").stdout.lines().last() else panic("there's a snag")
+    stdout = "This hat qualifies for no size.\n{snag}\n{mend}\n"
+    for command in ["check pattern yarn hospital", "resize pattern yarn hospital doll"] {
+      for option in ["", " --cast-on {meant}", " --cast-on {other}"] {
+        expect run_command("{command}{option}") == CommandResult { exit_code: 1, stdout }
+      }
+    }
+  })
 }

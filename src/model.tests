@@ -3,7 +3,7 @@ import tasks
 import ./hospital_form { read_hospital }
 import ./hospitals { Report }
 import ./knitter {
-  Anchor, Ball, CastOn, Few, Holes, NearSize, Nudge, Row, Rows, Rules, Sketch, Tally, Top, Ward,
+  Anchor, Ball, CastOn, Few, Holes, NearSize, Nudge, Row, Rows, Rules, Sketch, Top, Ward,
 }
 import ./pattern_form { read_pattern }
 import ./sizes { Band, Span }
@@ -122,8 +122,6 @@ test "a hat whose closing round depends on its cast-on gets her answer" {
   expect_agreement(sketch, each(27..=33), cotton, ward)
 }
 
-// Some lines get the count that they leave on the cast-on that was meant, give or take a stitch.
-// A line that the knitting doesn't reach gets any count.
 test "a pattern with right and wrong counts gets her answer" (
   drawn: Sketch,
   meant: CastOn,
@@ -132,14 +130,8 @@ test "a pattern with right and wrong counts gets her answer" (
   ball: Ball,
   sizes: NearSizes,
 ) {
-  sketch = Sketch { ..drawn, lower: drawn.lower.first_items(1), crown: drawn.crown.first_items(1) }
-  counts = sketch.knit(meant).counts
-  var tallies = List<Tally>()
-  for at, (_, round, _) in sketch.lines() {
-    slip = slips[at] else continue
-    tallies.push(Tally { round, stitches: max((counts.get(round) else meant) + slip, 1) })
-  }
-
+  sketch = drawn.shortened()
+  tallies = sketch.tallies(meant, slips)
   cast_on = mistyped else meant
   ward = ward_near(sizes, sketch, meant, ball)
   expect judge(sketch.text(cast_on, tallies), ball, ward)

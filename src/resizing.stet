@@ -27,6 +27,9 @@ pub fn resize(
 ) -> Resizing {
   claim (result is :refused(_)) == not hospital.policy.breaches(draft.pattern, yarn).is_empty()
 
+  // New counts are never written over a slip.
+  claim if result is :resized(_, _) { draft.pattern.has_right_counts() }
+
   // The text is a pattern that qualifies for that size, with the measurements that it comes with.
   claim if result is :resized(text, hat) and hospital.bands.has(band) {
     read_pattern(text) returns saved
