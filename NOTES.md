@@ -16,8 +16,8 @@
    stretched measurements are within that size's band.
 4. A suggested stitch count is a whole number that works with every repeat and decrease. If I cast
    it on and change nothing else, my hat qualifies for that size.
-5. If a different stitch count is all that my hat needs, I'm given the nearest, even if its height
-   is wrong on my present count.
+5. If my counts are right, and a different cast-on is all that my hat needs, I'm given the nearest,
+   even if its height is wrong on my present one.
 6. A line or a word that the program doesn't understand is never skipped or guessed at.
 7. A hat with a round of more than twice its cast-on can't be sized, and never qualifies for a size.
 8. If my hat can be measured, nothing that I knit after it has closed changes its measurements.
@@ -25,9 +25,10 @@
    size, with the measurements in its note.
 10. In a resized pattern, every round outside the body is knitted just as before, in the same order,
     and the finish, seams and decorations are the same.
-11. If nothing is forbidden, and some cast-on and length of body would qualify, `resize` gives me a
-    pattern.
-12. If my pattern gives a wrong count, my hat qualifies for no size.
+11. If nothing is forbidden, my counts are right, and some cast-on and length of body would qualify,
+    `resize` gives me a pattern.
+12. If any count is wrong or isn't reached on my pattern's own cast-on, my hat never qualifies, no
+    cast-on is suggested, and it's never resized.
 13. Adding right counts to a pattern changes neither the sizes that it qualifies for nor its
     measurements.
 
@@ -71,8 +72,8 @@
 - A rule about viscose covers bamboo. Both count as plant fibers, and metallic thread as synthetic.
 - In a hospital's list of fibers or decorations, `any` means the same as `all`.
 - If something is both allowed and forbidden, it's forbidden.
-- Suggestions are made only if nothing is forbidden and no size qualifies. They're also made for a
-  pattern that doesn't come out even, or that grows too much to be sized.
+- Suggestions are made only if nothing is forbidden, any counts are right, and no size qualifies.
+  They're also made for a pattern that doesn't come out even, or that grows too much to be sized.
 - Of two counts that are equally near the pattern's, the larger is suggested.
 - If no cast-on would fit a size and the rounds that count are the wrong height for it, the number
   nearest to theirs that's the right height is suggested.
@@ -80,14 +81,15 @@
   and otherwise by every round.
 - A body of just one turn isn't lengthened if yarn-overs would then meet between its turns, and make a
   hole that the hospital doesn't take.
-- `resize` looks at SIZE before what's forbidden. Accented capitals, extra spaces and a long dash in
-  SIZE don't matter either. If two sizes differ only by an accented capital, it goes by that letter.
+- `resize` looks at SIZE before what's forbidden or miscounted. Accented capitals, extra spaces and a
+  long dash in SIZE don't matter either. If two sizes differ only by an accented capital, it goes by
+  that letter.
 - A resized pattern's note ends with LF or CR LF, as my first line does. A byte-order mark stays at
   the very start, before the note.
 - A number that `resize` changes loses any leading zeros. One that it doesn't change keeps them.
 - A count in brackets is written in digits, with no comma. Spaces in and around it don't matter.
 - A wrong count is reported before a finish that needs an even number. A round that's uneven, or would
   leave more than 10,000 stitches, is reported in place of its count.
-- A count that the knitting doesn't reach on the pattern's own cast-on isn't known to be right. So, as
-  with a wrong one, another cast-on has to meet all of the counts as they were typed.
+- If the counts aren't all right on my own cast-on, `rounds --cast-on N` still follows N, and holds it
+  to the counts as they were typed.
 - `resize` changes only the number in a count, so `(1 st)` may become `(2 st)`.

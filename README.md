@@ -105,9 +105,12 @@ in place of the measurements, and `rounds` after listing that round:
 Counts are checked on the cast-on that's in the file.
 - If they're all right, `--cast-on` and the suggestions work just as they would without them, and
   `resize` rewrites them. If you type another cast-on into the file, change the counts with it.
-- If one is wrong or the knitting doesn't reach it, another cast-on will only do if it meets them all
-  as they're typed. So a mistyped cast-on can be mended. But a mistyped round may also meet them on
-  another cast-on, and `resize` then uses that one with no warning. Run `check` before you resize.
+- If one is wrong or the knitting doesn't reach it, you get no suggestion and no resizing, even if
+  another cast-on would fit. Nobody can tell whether the round, the count or the cast-on was mistyped.
+  `check` reports on the file's cast-on, whatever `--cast-on` says, and `resize` prints the same, with
+  exit code 1. Unless something is forbidden, the report ends with this, in place of the sizes:
+
+      Mend the pattern so that its counts are right on its own cast-on, and check again.
 
 ## Where a hat closes
 A hat closes at the first round that leaves fewer than a quarter of its cast-on. Exactly a quarter is
@@ -144,8 +147,9 @@ Ties go to the larger count and the longer body. With `--cast-on N`, only N is t
 
 A note of the new measurements comes first, in place of a first line that begins `# Resized for `. Then
 comes your file, with the new cast-on, its rounds renumbered and its counts worked out afresh. All else
-stays as you typed it, so a comment may still name an old round. If anything is forbidden, you get just
-what `check` prints, and if nothing would qualify, "This pattern can't be resized for preemie."
+stays as you typed it, so a comment may still name an old round. If anything is forbidden or a count
+isn't right, you get just what `check` prints. If nothing would qualify, you get "This pattern can't be
+resized for preemie."
 
 ## Limits
 - The body is picked by that rule alone, so it may be the ribbing. The crown is never redesigned.
@@ -173,12 +177,14 @@ pub fn verdict_on(pattern: Str, yarn: Str, hospital: Str) -> Verdict {
 ```
 
 A reader fails with a `Mistake`, which has a message and a line number. The verdict is
-`:refused(breaches)`, `:qualifies(bands)` or `:misfit(advice)`. A `Pattern`, a `Yarn` and a `Hospital`
-are plain data, so they can also be built without any text. A hospital's `Policy` has `allowed_fibers`
-and `forbidden_fibers`, which cover the kinds of wool and viscose just as the written lists do.
+`:refused(breaches)`, `:miscounted`, `:qualifies(bands)` or `:misfit(advice)`. A `Pattern`, a `Yarn` and
+a `Hospital` are plain data, so they can also be built without any text. A hospital's `Policy` has
+`allowed_fibers` and `forbidden_fibers`, which cover the kinds of wool and viscose just as the written
+lists do.
 
 A pattern's `stated` counts have to be met on any cast-on. `proofread()` leaves them out if they're all
-right on its own, and the readers call that for you.
+right on its own, and the readers call that for you. To do what `check --cast-on 56` does, judge
+`pattern.tried_on(56)`.
 
 To resize, call `resize(read_draft(text), yarn, hospital, read_size("preemie", hospital))`, from
 src/resizing.stet. A `Draft` is a pattern together with its text. The answer is `:resized(text, hat)`,
@@ -204,8 +210,8 @@ tested, so these proofs wouldn't catch a round or a count that was misread.
 - The knitting stops only at a round that can't do that or would leave more than 10,000 stitches, after
   the first round whose count is wrong, or at a finish that needs an even number and doesn't get one.
   The hat then has no measurements, and qualifies for no size.
-- A pattern with a wrong count qualifies for no size. Another cast-on can only qualify if it meets every
-  count as it was typed. That doesn't show that the cast-on was the slip.
+- A pattern with a count that's wrong or isn't reached gets no size and no advice, whatever cast-on is
+  asked for. Its report is about its own cast-on, and gives what stopped the knitting.
 - Right counts change neither a hat's sizes nor its measurements. Counts are set aside, so that other
   cast-ons can be tried, only when they're all right.
 
@@ -237,24 +243,24 @@ tested, so these proofs wouldn't catch a round or a count that was misread.
 **Advice**
 - A suggested cast-on is a whole number that works with every round and the finish, and the hat then
   qualifies for that size. If you type it into a file that has counts, they may have to change too.
-- If a hat breaks no rule but fits no size, each size gets the nearest cast-on up to 10,000 that would
-  qualify, if there is one. A tie goes to the larger.
+- If a hat breaks no rule and any counts are right, but it fits no size, each size gets the nearest
+  cast-on up to 10,000 that would qualify, if there is one. A tie goes to the larger.
 - Another number of rounds is suggested only if no cast-on would fit the size and the height is wrong.
   It's the nearest number up to 10,000 that gives the right height, if there is one. It's the round to
   close at if rounds follow the closing one, and otherwise the total. The hat may still miss in other
   ways.
-- If the knitting stops before the hat closes, as at a wrong count, that height includes any stem. So
+- If the knitting stops before the hat closes, as at an uneven round, that height includes any stem. So
   a hat of the right height may be told to lose rounds. Mend what stopped it, and check again first.
 
 **Resizing**
-- You're told that the hat can't be accepted exactly when something is forbidden.
+- You get a report in place of a pattern exactly when something is forbidden, or a count is wrong or
+  isn't reached. It's the report that checking would give.
 - The body is the line that the rule under "Resizing" picks, and its length stays within that rule's
   limits.
 - The new cast-on and length fit the size. Every round outside the body is the same and in the same
   order, and so are the finish, seams and decorations.
-- If the counts aren't all right, only a cast-on that meets them as they were typed is used.
-- Within that, and any `--cast-on`, you get a pattern if any cast-on and length of body would qualify.
-  It's the first by the order under "Resizing".
+- If it isn't refused, you get a pattern whenever a cast-on and length of body would qualify, within any
+  `--cast-on`. It's the first by the order under "Resizing".
 - The text that you get qualifies for that size, with the measurements that the library gives with it.
   This rests on two things that aren't proved, but checked on every call: that the text reads back as
   the pattern that was picked, with no wrong count, and that it has no forbidden hole. If either fails,

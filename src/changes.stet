@@ -72,7 +72,6 @@ spec fn Growth.is_allowed(self, pattern: Pattern, possible: [Body]) -> Bool {
 
 pub spec fn Change.is_allowed(self, pattern: Pattern, possible: [Body], only: Count?) -> Bool {
   (only is none or only == @cast_on)
-    and pattern.with_cast_on(@cast_on).has_right_counts()
     and if @growth is some(growth) { growth.is_allowed(pattern.recast(@cast_on), possible) }
 }
 
@@ -109,7 +108,8 @@ spec fn Target.distance(self, depth: Count) -> Int {
   ((height - @band.tall.low.units) - (@band.tall.high.units - height)).abs()
 }
 
-// The least change that fits the size. With `only`, no other cast-on is tried.
+// The least change that fits the size, whatever counts are stated. With `only`, no other cast-on is
+// tried.
 pub fn Target.change_for(self, pattern: Pattern, possible: [Body], only: Count?) -> Change? {
   claim if result is some(change) {
     change.is_allowed(pattern, possible, only) and fits(change.apply(pattern), @fabric, @band)
@@ -125,7 +125,7 @@ pub fn Target.change_for(self, pattern: Pattern, possible: [Body], only: Count?)
   // No cast-on that would do is passed over.
   prove every other: Change {
     if other.is_allowed(pattern, possible, only) and @takes(other.apply(pattern)) {
-      @tries(pattern, other.cast_on, only) and match other.growth {
+      @tries(other.cast_on, only) and match other.growth {
         none => fits(pattern.recast(other.cast_on), @fabric, @band)
         some(growth) => @best_growth(pattern.recast(other.cast_on), possible) is some(best)
           and @prefers_gain(best.gain, growth.gain, pattern.recast(other.cast_on).depth())
@@ -135,24 +135,20 @@ pub fn Target.change_for(self, pattern: Pattern, possible: [Body], only: Count?)
 
   kept = nearest(
     pattern.cast_on,
-    count => @tries(pattern, count, only) and fits(pattern.recast(count), @fabric, @band),
+    count => @tries(count, only) and fits(pattern.recast(count), @fabric, @band),
   )
   if kept is some(cast_on) { return Change { cast_on } }
 
   cast_on = try nearest(
     pattern.cast_on,
-    count => @tries(pattern, count, only)
-      and @best_growth(pattern.recast(count), possible) is not none,
+    count => @tries(count, only) and @best_growth(pattern.recast(count), possible) is not none,
   )
   Change { cast_on, growth: @best_growth(pattern.recast(cast_on), possible) }
 }
 
-// Testing the brim first saves following the pattern for most counts. No length of body could mend
-// a wrong count, since the body leaves the number of stitches unchanged.
-fn Target.tries(self, pattern: Pattern, cast_on: Count, only: Count?) -> Bool {
-  cast_on == (only else cast_on)
-    and @band.around.has(@fabric.width(cast_on))
-    and (pattern.stated.is_empty() or pattern.with_cast_on(cast_on).has_right_counts())
+// Testing the brim first saves following the pattern for most counts.
+fn Target.tries(self, cast_on: Count, only: Count?) -> Bool {
+  cast_on == (only else cast_on) and @band.around.has(@fabric.width(cast_on))
 }
 
 // The body keeps its stitch count, so its length changes no other round's, and the pattern is

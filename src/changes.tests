@@ -72,12 +72,6 @@ test "right counts hold no cast-on back" {
   expect change(80, "rounds 1-20: knit (80 sts)") == (70, some(17))
 }
 
-test "counts that are wrong, or aren't reached, have to be met as they were typed" {
-  expect change(64, "rounds 1-{each(20, 37)}: knit (80 sts)") is none
-  expect change(64, "rounds 1-20: knit\nround 21: *k5, k2tog* (56 sts)") is none
-  expect change(each(60, 64), "rounds 1-20: knit\nround 21: *k3tog* (22 sts)") == (66, some(16))
-}
-
 test "a body is kept short enough that a narrow round below it stays out of the lowest third" {
   start = "rounds 1-11: knit\nround 12: *k2tog*"
   expect change(64, "{start}\nrounds 13-60: knit") == (64, some(-25))

@@ -13,6 +13,7 @@ pub data Hospital { bands: List<Band>, policy: Policy }
 
 pub type Verdict =
   | refused(List<Breach>)  // No size would help.
+  | miscounted             // It's allowed, but a stated count is wrong or isn't reached.
   | qualifies(List<Band>)
   | misfit(List<Advice>)  // It's allowed, but it can't be measured or it's no size that's wanted.
 
@@ -38,6 +39,7 @@ pub fn Hospital.judge(self, pattern: Pattern, yarn: Yarn) -> Report {
   claim result.measurements == measure(pattern, yarn.fabric())
   claim match result.verdict {
     :refused(_) => true
+    :miscounted => not pattern.has_right_counts()
     :qualifies(bands) => not bands.is_empty()
       and result.measurements is some(hat)
       and bands == @bands.filter(band => band.takes(hat))
@@ -69,6 +71,8 @@ pub fn Hospital.judge(self, pattern: Pattern, yarn: Yarn) -> Report {
   bands = if measurements is some(hat) { @bands.filter(band => band.takes(hat)) } else { [] }
   verdict: Verdict = if not breaches.is_empty() {
     :refused(breaches)
+  } else if not pattern.has_right_counts() {
+    :miscounted
   } else if not bands.is_empty() {
     :qualifies(bands)
   } else {
@@ -117,23 +121,22 @@ pub proof fn no_cast_on_is_overlooked(
   }
 }
 
-// A pattern that gives a wrong count qualifies for no size, whether or not it's proofread. Another
-// cast-on can only qualify if every count is right on that one.
+// A pattern with a count that's wrong or isn't reached gets no size and no advice, whatever cast-on
+// is asked for. It's told what stopped the knitting on its own.
 pub proof fn no_wrong_count_qualifies(
   hospital: Hospital,
   pattern: Pattern,
   yarn: Yarn,
-  cast_on: Count,
+  cast_on: Count?,
 ) {
   require not pattern.has_right_counts()
 
   claim pattern.proofread() == pattern
-  claim if hospital.judge(pattern, yarn) returns report {
-    report.verdict is not :qualifies(_) and report.measurements is none
-  }
-
-  claim if hospital.judge(pattern.with_cast_on(cast_on), yarn) returns report {
-    if report.verdict is :qualifies(_) { pattern.with_cast_on(cast_on).has_right_counts() }
+  claim if hospital.judge(pattern.tried_on(cast_on), yarn) returns report {
+    report.verdict is :refused(_) | :miscounted
+      and report.measurements is none
+      and report.progress == pattern.follow()
+      and report.progress.snag is not none
   }
 
   counts_only_stop_the_knitting(pattern)

@@ -161,9 +161,9 @@ pub fn Sketch.shortened(self) -> Sketch {
 }
 
 // She counts rounds until one has closed the hat. If she doesn't get to one, they all count.
-fn Sketch.depth(self, cast_on: Int, tallies: [Tally] = []) -> Int {
+fn Sketch.depth(self, cast_on: Int) -> Int {
   quarter = F64(cast_on) / 4.0
-  for round, count in @knit(cast_on, tallies).counts {
+  for round, count in @knit(cast_on).counts {
     if F64(count) < quarter { return round }
   }
 
@@ -230,8 +230,8 @@ fn Ball.height(self, rounds: Int) -> Inches {
   Inches.units(rounded(3 * rounds * @kept(), rounds_in_three_inches))
 }
 
-fn Sketch.measure(self, cast_on: Int, ball: Ball, tallies: [Tally]) -> Measurements? {
-  progress = @knit(cast_on, tallies)
+fn Sketch.measure(self, cast_on: Int, ball: Ball) -> Measurements? {
+  progress = @knit(cast_on)
   if progress.snag is not none { return none }
 
   rounds = @depth(cast_on)
@@ -437,34 +437,28 @@ fn nearest(start: Int, will_do: fn(Int) -> Bool) -> Int? {
   counts.min_by(count => ((count - start).abs(), -count))
 }
 
-fn Sketch.remedy(self, cast_on: Int, ball: Ball, band: Band, tallies: [Tally]) -> Remedy? {
-  if nearest(cast_on, count => fits(@measure(count, ball, tallies), band)) is some(count) {
+fn Sketch.remedy(self, cast_on: Int, ball: Ball, band: Band) -> Remedy? {
+  if nearest(cast_on, count => fits(@measure(count, ball), band)) is some(count) {
     return :cast_on(count)
   }
 
-  rounds = @depth(cast_on, tallies)
+  rounds = @depth(cast_on)
   if is_within(ball.height(rounds), band.tall) { return none }
   better = try nearest(rounds, count => is_within(ball.height(count), band.tall))
   if @rounds()[rounds..].is_empty() { :rounds(better) } else { :close_at(better) }
 }
 
-pub fn Sketch.report(
-  self,
-  cast_on: Int,
-  ball: Ball,
-  ward: Ward,
-  written_in: [Tally] = [],
-) -> Report {
-  // If every count is right, she needs them no more.
-  tallies: [Tally] = if @bears_out(cast_on, written_in) { [] } else { written_in }
-
-  measurements = @measure(cast_on, ball, tallies)
+pub fn Sketch.report(self, cast_on: Int, ball: Ball, ward: Ward, tallies: [Tally] = []) -> Report {
+  are_right = @bears_out(cast_on, tallies)
+  measurements = if are_right { @measure(cast_on, ball) } else { none }
   fitting = ward.bands.filter(band => fits(measurements, band))
   breaches = ward.rules.breaches(self, ball)
   verdict: Verdict = if not breaches.is_empty() {
     :refused(breaches)
+  } else if not are_right {
+    :miscounted
   } else if fitting.is_empty() {
-    :misfit(ward.bands.map(band => Advice { band, remedy: @remedy(cast_on, ball, band, tallies) }))
+    :misfit(ward.bands.map(band => Advice { band, remedy: @remedy(cast_on, ball, band) }))
   } else {
     :qualifies(fitting)
   }

@@ -5,7 +5,6 @@ import system
 import ./forms { Mistake }
 import ./hospital_form { read_hospital, read_size }
 import ./pattern_form { read_draft, read_pattern }
-import ./patterns { Pattern }
 import ./resizing { resize }
 import ./rounds { Count }
 import ./wording
@@ -35,15 +34,10 @@ fn load<T: Owned>(file: cli.File, reader: fn(Str) -> T fails Mistake) -> T {
   reader(text) catch e { fail BadInput { message: "{file.text()}: {e}" } }
 }
 
-fn load_pattern(file: cli.File, cast_on: Count?) -> Pattern {
-  written = load(file, read_pattern)
-  written.with_cast_on(cast_on else written.cast_on)
-}
-
 fn run(options: Options) -> Answer {
   match options.command {
     :check(pattern_file, yarn_file, hospital_file) => {
-      pattern = load_pattern(pattern_file, options.cast_on)
+      pattern = load(pattern_file, read_pattern).tried_on(options.cast_on)
       yarn = load(yarn_file, read_yarn)
       report = load(hospital_file, read_hospital).judge(pattern, yarn)
       Answer {
@@ -52,7 +46,8 @@ fn run(options: Options) -> Answer {
       }
     }
     :rounds(pattern_file) => {
-      pattern = load_pattern(pattern_file, options.cast_on)
+      written = load(pattern_file, read_pattern)
+      pattern = written.with_cast_on(options.cast_on else written.cast_on)
       progress = pattern.follow()
       Answer { text: wording.describe_progress(pattern, progress), is_good: progress.snag is none }
     }

@@ -563,6 +563,7 @@ const counted_hat = """
   """
 
 const wool_blend = "contents: 80% acrylic, 20% wool\nstitches per inch: 5\n"
+const mend = "Mend the pattern so that its counts are right on its own cast-on, and check again."
 
 // Checks a pattern for the example hospital.
 fn expect_check(pattern: Str, yarn: Str, exit_code: u8, stdout: Str, option: Str = "") {
@@ -635,9 +636,7 @@ test "check names a wrong count, and gives no measurements" with scenarios {
   stdout = """
     This hat qualifies for no size.
     Round 28 leaves 56 stitches, but the pattern says 54.
-
-    preemie: 9-11 in around, 4-5 in tall, stretches to 12 in
-      No cast-on that works with this pattern would fit.
+    {mend}
 
     """
   with_examples(() => {
@@ -647,14 +646,20 @@ test "check names a wrong count, and gives no measurements" with scenarios {
   })
 }
 
-test "what's forbidden is named before a wrong count" with scenarios {
+test "what's forbidden is named before a wrong count, on the pattern's own cast-on" with scenarios {
   stdout = """
     This hat can't be accepted in any size.
       Forbidden fiber: wool
     Round 37 leaves 8 stitches, but the pattern says 9.
 
     """
-  expect_check(counted_hat.replace("(8 sts)", "(9 sts)"), wool_blend, 1, stdout)
+  pattern = counted_hat.replace("(8 sts)", "(9 sts)")
+  option = each("", " --cast-on 72")
+  if each("check", "resize") == "check" {
+    expect_check(pattern, wool_blend, 1, stdout, option)
+  } else {
+    expect_resizing(pattern, wool_blend, "newborn{option}", 1, stdout)
+  }
 }
 
 test "a count is of its line's last round" with scenarios {
@@ -718,23 +723,19 @@ test "another cast-on doesn't hide a wrong count" with scenarios {
     "cast on: 60\nrounds 1-36: knit\nround 37: *k2tog* (29 sts)\nfinish: gather\ndecorations: none"
   stdout = """
     This hat qualifies for no size.
-    Round 37 leaves 32 stitches, but the pattern says 29.
-
-    newborn: 12-13.5 in around, 5-6.5 in tall
-      No cast-on that works with this pattern would fit.
+    Round 37 leaves 30 stitches, but the pattern says 29.
+    {mend}
 
     """
   expect_answer(pattern, "check pattern yarn hospital --cast-on 64", 1, stdout)
 }
 
-test "a mistyped cast-on is caught by the counts, and mended by them" with scenarios {
+test "a mistyped cast-on is caught by the counts, but not guessed from them" with scenarios {
   pattern = counted_hat.replace("cast on: 64", "cast on: 56")
   stdout = """
     This hat qualifies for no size.
     Round 28 leaves 56 stitches, but the pattern says 64.
-
-    newborn: 12-13.5 in around, 5-6.5 in tall
-      Cast on 64 stitches, and it will fit.
+    {mend}
 
     """
   expect_answer(pattern, "check pattern yarn hospital", 1, stdout)
@@ -763,12 +764,16 @@ test "resize keeps the counts, and makes them right for the new size" with scena
 }
 
 test "resize doesn't write over a count that has caught a slip" with scenarios {
-  pattern = each(counted_hat.replace("k6", "k2"), counted_hat.replace("(8 sts)", "(9 sts)"))
-  size = each("preemie", "newborn")
-  expect_resizing(pattern, blend, size, 1, "This pattern can't be resized for {size}.\n")
+  (pattern, snag) = each(
+    (counted_hat.replace("k6", "k2"), "Round 29 leaves 48 stitches, but the pattern says 56."),
+    (
+      counted_hat.replace("(8 sts)", "(9 sts)"),
+      "Round 37 leaves 8 stitches, but the pattern says 9.",
+    ),
+  )
+  stdout = "This hat qualifies for no size.\n{snag}\n{mend}\n"
+  expect_resizing(pattern, blend, each("preemie", "newborn"), 1, stdout)
 }
-
-const mend = "Mend the pattern so that its counts are right on its own cast-on, and check again."
 
 // Its counts are right if round 31 is `*k5, k2tog*`.
 fn hat_on_56(round_31: Str) -> Text {
@@ -786,6 +791,18 @@ fn hat_on_56(round_31: Str) -> Text {
     decorations: none
 
     """
+}
+
+test "rounds still follows another cast-on, and holds it to counts that aren't right"
+    with scenarios {
+  stdout = """
+    cast on      64
+    rounds 1-30  64
+    round 31     56
+    Round 31 leaves 56 stitches, but the pattern says 48.
+
+    """
+  expect_answer(hat_on_56("*k6, k2tog*"), "rounds pattern --cast-on 64", 1, stdout)
 }
 
 // The first slip meets every count on 64 stitches, and the second on 60.

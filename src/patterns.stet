@@ -53,9 +53,15 @@ pub fn Pattern.has_right_counts(self) -> Bool {
 }
 
 // Counts are written for one cast-on. If they're all right on it, they've done their job, and are
-// left out so that the pattern can be tried on others. If not, any cast-on has to meet them.
+// left out so that the pattern can be followed on others.
 pub fn Pattern.proofread(self) -> Pattern {
   if @has_right_counts() { @without_counts() } else { self }
+}
+
+// What to judge, when another cast-on may be asked for. If the counts aren't right, nobody can tell
+// whether a round, a count or the cast-on was mistyped, so the pattern stays just as it is.
+pub fn Pattern.tried_on(self, cast_on: Count?) -> Pattern {
+  if @has_right_counts() { @recast(cast_on else @cast_on) } else { self }
 }
 
 pub fn Pattern.has_seam(self, seam: Seam) -> Bool { @finish.seam == seam or @other_seams.has(seam) }

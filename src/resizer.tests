@@ -80,13 +80,13 @@ fn knitted(rows: [Row], cast_on: Int) -> List<Int> {
   read_pattern(written(bare, cast_on)).follow().counts.map(count => Int(count))
 }
 
-// If her counts are all right on the cast-on that she `start`s with, she redoes them for another.
-fn recounted(rows: [Row], start: Int, cast_on: Int) -> List<Row> {
-  before = knitted(rows, start)
-  if rows.any(row => row.count is some(count) and before.get(row.last) != count) {
-    return copy rows
-  }
+fn is_miscounted(rows: [Row], cast_on: Int) -> Bool {
+  counts = knitted(rows, cast_on)
+  rows.any(row => row.count is some(count) and counts.get(row.last) != count)
+}
 
+// She redoes her counts for another cast-on.
+fn recounted(rows: [Row], cast_on: Int) -> List<Row> {
   after = knitted(rows, cast_on)
   rows.map(row => if row.count is none { row } else { Row { ..row, count: after.get(row.last) } })
 }
@@ -146,7 +146,7 @@ fn slowly_resized(rows: [Row], start: Int, yarn: Yarn, hospital: Hospital, only:
     .filter(count => only is none or only == count)
     .sorted_by(count => ((count - start).abs(), -count))
   for count in counts {
-    text = written(recounted(rows, start, count), count)
+    text = written(recounted(rows, count), count)
     if qualifying(text, yarn, hospital) is not none { return text }
   }
 
@@ -156,7 +156,7 @@ fn slowly_resized(rows: [Row], start: Int, yarn: Yarn, hospital: Hospital, only:
     body_at = find_body(rows, count) else continue
     body = rows[body_at]
     turn = if body.repeats is some((from, to)) { to - from + 1 } else { 1 }
-    recast = recounted(rows, start, count)
+    recast = recounted(rows, count)
     var best: Text? = none, least = F64.infinity()
     for length in max(2, turn)..=most_rounds {
       if length % turn != (body.last - body.first + 1) % turn { continue }
@@ -205,8 +205,9 @@ fn expect_agreement_on(rows: [Row], cast_on: CastOn, wanted: Wanted, only: CastO
   draft = read_draft(written(rows, cast_on))
   resizing = resize(draft, yarn, hospital, band, only)
   is_forbidden = not hospital.policy.breaches(draft.pattern, yarn).is_empty()
-  expect (resizing is :refused(_)) == is_forbidden
-  if is_forbidden { return }
+  is_refused = is_forbidden or is_miscounted(rows, cast_on)
+  expect (resizing is :refused(_)) == is_refused
+  if is_refused { return }
 
   expected = slowly_resized(rows, cast_on, yarn, hospital, only)
   expect (resizing is :impossible) == (expected is none)

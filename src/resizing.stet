@@ -14,7 +14,7 @@ import ./yarns { Yarn }
 
 pub type Resizing =
   | resized(text: Text, hat: Measurements)  // The text begins with a note of the measurements.
-  | refused(Report)                         // Something is forbidden, and no size would help.
+  | refused(Report)                         // Something is forbidden, or a count isn't right.
   | impossible                              // No cast-on and length of body would qualify.
 
 // `band` is one of the hospital's sizes. With `only`, no other cast-on is tried.
@@ -25,10 +25,13 @@ pub fn resize(
   band: Band,
   only: Count? = none,
 ) -> Resizing {
-  claim (result is :refused(_)) == not hospital.policy.breaches(draft.pattern, yarn).is_empty()
-
-  // New counts are never written over a slip.
-  claim if result is :resized(_, _) { draft.pattern.has_right_counts() }
+  // New counts are never written over a slip. She gets the report that checking would give her.
+  claim (result is :refused(_))
+    == not (hospital.policy.breaches(draft.pattern, yarn).is_empty()
+      and draft.pattern.has_right_counts())
+  claim if result is :refused(report) {
+    report == hospital.judge(draft.pattern.tried_on(only), yarn)
+  }
 
   // The text is a pattern that qualifies for that size, with the measurements that it comes with.
   claim if result is :resized(text, hat) and hospital.bands.has(band) {
@@ -48,11 +51,10 @@ pub fn resize(
       and saved == change.apply(draft.pattern)
   }
 
-  // Judging a misfit would search for advice on every size, so it waits until there's a breach.
+  // Judging a misfit would search for advice on every size, so only a refusal is judged.
   policy = hospital.policy
-  if not policy.breaches(draft.pattern, yarn).is_empty() {
-    pattern = draft.pattern.with_cast_on(only else draft.pattern.cast_on)
-    return :refused(hospital.judge(pattern, yarn))
+  if not policy.breaches(draft.pattern, yarn).is_empty() or not draft.pattern.has_right_counts() {
+    return :refused(hospital.judge(draft.pattern.tried_on(only), yarn))
   }
 
   fabric = yarn.fabric()

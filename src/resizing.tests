@@ -1,6 +1,6 @@
 import ./hospital_form { read_hospital }
 import ./pattern_form { read_draft }
-import ./samples { worsted }
+import ./samples { draft, worsted }
 
 const hospital_text = """
   size Newborn: 12-14 in around, 5-6 in tall
@@ -37,4 +37,18 @@ test "what's forbidden is reported as it's judged, on the cast-on that was asked
   only: Count? = each(none, some(61))
   pattern = read_pattern(short).with_cast_on(only else 40)
   expect resize_short(wool, only) == :refused(read_hospital(hospital_text).judge(pattern, wool))
+}
+
+test "a pattern is refused if a count is wrong or isn't reached, even if 66 stitches meet it" {
+  lines = each(
+    "rounds 1-20: knit (80 sts)",
+    "rounds 1-37: knit (80 sts)",
+    "rounds 1-20: knit\nround 21: *k5, k2tog* (56 sts)",
+    "rounds 1-20: knit\nround 21: *k3tog* (22 sts)",
+  )
+  written = draft(each(60, 64), lines)
+  hospital = read_hospital(hospital_text)
+  report = Report { progress: written.pattern.follow(), measurements: none, verdict: :miscounted }
+  expect resize(written, worsted(), hospital, hospital.bands[0], each(none, some(66)))
+    == :refused(report)
 }

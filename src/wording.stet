@@ -16,7 +16,7 @@ pub fn describe_report(pattern: Pattern, report: Report) -> Text {
     :refused(breaches) =>
       ["This hat can't be accepted in any size."] + breaches.map(describe_breach)
     :qualifies(bands) => ["This hat qualifies for: {bands.map(name_of).join(", ")}."]
-    :misfit(_) => ["This hat qualifies for no size."]
+    :miscounted | :misfit(_) => ["This hat qualifies for no size."]
   }
 
   if report.progress.snag is some(snag) {
@@ -30,6 +30,10 @@ pub fn describe_report(pattern: Pattern, report: Report) -> Text {
     if report.progress.closing_round() is some(round) and round < pattern.rounds.size {
       lines.push("It closes at round {round}, and what comes after adds no height.")
     }
+  }
+
+  if report.verdict is :miscounted {
+    lines.push("Mend the pattern so that its counts are right on its own cast-on, and check again.")
   }
 
   if report.verdict is :misfit(advice) {

@@ -24,8 +24,11 @@ test "a wrong count is named in place of the measurements, and of an overgrown r
   (round, left) = each(("k3tog", "1 stitch"), ("*kfb, m1*", "9 stitches"))
   pattern = Pattern { ..hat(3, "round 1: {round}"), stated: [2] }
   report = Hospital { bands: [], policy: Policy {} }.judge(pattern, worsted())
-  expect describe_report(pattern, report)
-    == "This hat qualifies for no size.\nRound 1 leaves {left}, but the pattern says 2.\n"
+  expect describe_report(pattern, report).lines() == [
+    "This hat qualifies for no size.",
+    "Round 1 leaves {left}, but the pattern says 2.",
+    "Mend the pattern so that its counts are right on its own cast-on, and check again.",
+  ]
 }
 
 test "an overgrown round isn't mentioned if there's a snag of any kind" {

@@ -85,11 +85,14 @@ write_pattern 'knit (10000 sts)' '*k2tog* [5000 sts]' > counted
 sed 's/0.1-1000 in around/0.1-0.4 in around/' hospital > narrow
 expect_resized counted narrow 'round 10000: \*k2tog\* \[2 sts\]'
 
-# Only the last count is wrong, so every cast-on is followed that far, and just one meets it.
+# Only the last count is wrong, and it isn't passed on the one cast-on that meets it.
 write_pattern 'knit' 'knit (2 sts)' > miscounted
 code=0
 "$PROGRAM" check miscounted yarn hospital > out || code=$?
 [ "$code" = 1 ]
 grep -qx 'Round 10000 leaves 10,000 stitches, but the pattern says 2.' out
-grep -q 'Cast on 2 stitches' out
-expect_resized miscounted hospital 'cast on: 2'
+grep -q '^Mend the pattern so that its counts are right' out
+code=0
+"$PROGRAM" resize miscounted yarn hospital tent --cast-on 2 > resized || code=$?
+[ "$code" = 1 ]
+cmp out resized
