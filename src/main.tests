@@ -849,3 +849,60 @@ test "whatever was mistyped, no command or cast-on gets past counts that aren't 
     }
   })
 }
+
+test "resize lengthens the part that a head goes in, and not a longer stem" with scenarios {
+  pattern = """
+    cast on: 64
+    rounds 1-12: knit
+    rounds 13-14: *k2tog*
+    rounds 15-27: knit
+    round 28: *k2tog*
+    finish: gather
+    decorations: none
+
+    """
+  stdout = """
+    # Resized for newborn. Washed, it's about 12.48 in around and 5.7 in tall, and stretches to 14.98 in.
+    cast on: 64
+    rounds 1-23: knit
+    rounds 24-25: *k2tog*
+    rounds 26-38: knit
+    round 39: *k2tog*
+    finish: gather
+    decorations: none
+
+    """
+  expect_resizing(pattern, blend, "newborn", 0, stdout)
+}
+
+test "resize takes a body of exactly three quarters of the cast-on, but not of half"
+    with scenarios {
+  pattern = """
+    cast on: 64
+    rounds 1-7: *k2, p2*
+    rounds 8-13: knit
+    round 14: *k2, k2tog* (48 sts)
+    rounds 15-22: knit
+    round 23: *k1, k2tog* (32 sts)
+    rounds 24-32: knit
+    rounds 33-34: *k2tog* (8 sts)
+    finish: gather
+    decorations: none
+
+    """
+  stdout = """
+    # Resized for newborn. Washed, it's about 12.48 in around and 5.7 in tall, and stretches to 14.98 in.
+    cast on: 64
+    rounds 1-7: *k2, p2*
+    rounds 8-13: knit
+    round 14: *k2, k2tog* (48 sts)
+    rounds 15-27: knit
+    round 28: *k1, k2tog* (32 sts)
+    rounds 29-37: knit
+    rounds 38-39: *k2tog* (8 sts)
+    finish: gather
+    decorations: none
+
+    """
+  expect_resizing(pattern, blend, "newborn", 0, stdout)
+}
