@@ -3,6 +3,11 @@ import ./bodies { Body, is_regrown }
 import ./patterns { Pattern }
 import ./rounds { Count }
 
+// What each round leaves, for just those that leave under three quarters of the cast-on.
+pub spec fn narrow_rounds(pattern: Pattern) -> [Count] {
+  pattern.follow().counts.filter(count => 4 * count < 3 * pattern.cast_on)
+}
+
 // The round of the old pattern that stands for this round of the new. Any in the body would do.
 spec fn old_round(round: Int, body: Body, gain: Int) -> Int {
   if round < body.first { round } else { max(round - gain, body.last) }

@@ -6,6 +6,7 @@ import ./hospitals { Hospital, Report }
 import ./pattern_form { Draft, read_pattern }
 import ./patterns { Pattern }
 import ./policies { Policy, is_safe }
+import ./regrowth { narrow_rounds }
 import ./rewriting { note_start, rewrite }
 import ./rounds { Count }
 import ./sizes { Band, Measurements, measure }
@@ -49,6 +50,12 @@ pub fn resize(
         is some(change)
       and change.is_allowed(draft.pattern, bodies, only)
       and saved == change.apply(draft.pattern)
+  }
+
+  // Only the part that a head goes in gains or loses rounds.
+  claim if result is :resized(text, _) {
+    read_pattern(text) returns saved
+      and narrow_rounds(saved) == narrow_rounds(draft.pattern.recast(saved.cast_on))
   }
 
   // Judging a misfit would search for advice on every size, so only a refusal is judged.
