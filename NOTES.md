@@ -31,6 +31,7 @@
     cast-on is suggested, and it's never resized.
 13. Adding right counts to a pattern changes neither the sizes that it qualifies for nor its
     measurements.
+14. `resize` never adds or removes a round that leaves under three quarters of the new cast-on.
 
 ## Other rules that a user would notice
 - A hat that grows too much to be sized is told so after anything that's forbidden. If it can't be

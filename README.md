@@ -132,7 +132,8 @@ closing one, and otherwise "Make it 34 rounds in all".
 capitals don't matter. It writes no file. Only the cast-on and the length of the **body** may change.
 On each cast-on, the body is the line with the most rounds (the later, on a tie) among those that:
 - have two or more rounds, all before the closing round, if there is one;
-- leave the stitch count unchanged in every round; and
+- leave the stitch count unchanged in every round;
+- leave at least three quarters of that cast-on, so that a stem isn't taken for the body; and
 - have no round that a later line repeats.
 
 If there's no such line, only the cast-on may change. The body keeps at least two rounds. One such as
@@ -257,6 +258,7 @@ tested, so these proofs wouldn't catch a round or a count that was misread.
   isn't reached. It's the report that checking would give.
 - The body is the line that the rule under "Resizing" picks, and its length stays within that rule's
   limits.
+- No round that leaves under three quarters of the new cast-on is added or removed.
 - The new cast-on and length fit the size. Every round outside the body is the same and in the same
   order, and so are the finish, seams and decorations.
 - If it isn't refused, you get a pattern whenever a cast-on and length of body would qualify, within any

@@ -44,14 +44,17 @@ fn body_of(line: Line) -> Body {
   Body { first: line.rounds.first, last: line.rounds.last, turn: line.repeats?.size() else 1 }
 }
 
-// Whether each of its rounds leaves the count unchanged, and the hat is still open after them.
+// Whether each of its rounds leaves the count unchanged, at three quarters of the cast-on or more,
+// and the hat is still open after them.
 pub spec fn Body.suits(self, counts: [Count]) -> Bool {
   @last < counts.size
     and (every round in @first..=@last { counts[round] == counts[@first - 1] })
+    and (every round in @first..=@last { 4 * counts[round] >= 3 * counts[0] })
     and every round in 0..=@last { 4 * counts[round] >= counts[0] }
 }
 
-// The longest that keeps its stitch count and ends before the hat closes. A tie goes to the later.
+// The longest that keeps its stitch count, is wide enough and ends before the hat closes. A tie
+// goes to the later.
 pub fn pick_body(possible: [Body], progress: Progress) -> Body? {
   claim if result is some(body) { possible.has(body) and body.suits(progress.counts) }
   claim every other in possible {
@@ -64,9 +67,14 @@ pub fn pick_body(possible: [Body], progress: Progress) -> Body? {
 
   end = progress.closing_round() else progress.counts.size
   possible
-    .filter(body => body.last < end and body.is_steady(progress.counts))
+    .filter(
+      body => body.last < end and body.is_wide(progress.counts) and body.is_steady(progress.counts)
+    )
     .max_by(body => (body.size(), body.first))
 }
+
+// A narrower line may be a stem, and more of that would let a head in no further.
+fn Body.is_wide(self, counts: [Count]) -> Bool { 4 * counts[@last] >= 3 * counts[0] }
 
 fn Body.is_steady(self, counts: [Count]) -> Bool {
   counts[@first..=@last].all(count => count == counts[@first - 1])

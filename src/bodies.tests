@@ -18,9 +18,17 @@ test "the body has two or more rounds" {
 }
 
 test "the body comes before the closing round, which depends on the cast-on" {
-  lines = "rounds 1-2: knit\nround 3: (k2tog) 8 times, knit to end\nround 4: *k3tog*\nrounds 5-9: k"
+  neck = "round 3: (k2tog) 8 times, knit to end\nround 4: *k3tog*"
+  lines = "rounds 1-2: knit\n{neck}\nrounds 5-6: *kfb*\nrounds 7-9: knit"
   expect body_in(lines, 29) == (1, 2, 1)
-  expect body_in(lines, 32) == (5, 9, 1)
+  expect body_in(lines, 32) == (7, 9, 1)
+}
+
+test "the body leaves at least three quarters of the cast-on that's tried" {
+  lines = "rounds 1-2: knit\nround 3: (k2tog) 4 times, knit to end\nrounds 4-9: knit"
+  expect body_in(lines, 15) == (1, 2, 1)
+  expect body_in(lines, 16) == (4, 9, 1)
+  expect body_in("round 1: *k2tog*\nrounds 2-9: knit") is none
 }
 
 test "the body leaves the stitch count unchanged in every round" {

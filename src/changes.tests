@@ -62,6 +62,12 @@ test "without a body, only the cast-on may change" {
   expect change(64, "round 1: knit\nround 2: purl") is none
 }
 
+test "a cast-on on which no line is wide enough for a body is passed over" {
+  lines = "rounds 1-12: knit\nround 13: (k2tog) x16, knit to end\nrounds 14-27: repeat round 1"
+  expect change(62, lines) == (64, some(10))
+  expect change(64, lines, only: 63) is none
+}
+
 test "a pattern that's uneven or overgrown on its own cast-on is still resized" {
   expect change(60, "rounds 1-20: knit\nround 21: *k6, k2tog*") == (64, some(16))
   expect change(60, "rounds 1-20: knit\nround 21: (m1) x66, knit to end") == (66, some(16))
@@ -73,7 +79,7 @@ test "right counts hold no cast-on back" {
 }
 
 test "a body is kept short enough that a narrow round below it stays out of the lowest third" {
-  start = "rounds 1-11: knit\nround 12: *k2tog*"
+  start = "rounds 1-11: knit\nround 12: *k2, k2tog*"
   expect change(64, "{start}\nrounds 13-60: knit") == (64, some(-25))
 }
 

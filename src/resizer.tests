@@ -100,6 +100,7 @@ fn find_body(rows: [Row], cast_on: Int) -> Int? {
     for round in row.first..=row.last {
       will_do = will_do
         and counts[round] == counts[round - 1]
+        and F64(counts[round]) >= 0.75 * F64(cast_on)
         and counts[..=round].all(count => F64(count) >= F64(cast_on) / 4.0)
         and not rows[at + 1..].any(later => later.repeats is some((a, b)) and a <= round <= b)
     }
