@@ -906,3 +906,21 @@ test "resize takes a body of exactly three quarters of the cast-on, but not of h
     """
   expect_resizing(pattern, blend, "newborn", 0, stdout)
 }
+
+test "a suggestion says that the counts have to change with it" with scenarios {
+  stdout = """
+    This hat qualifies for no size.
+    Washed, it's about 13.87 in around and 5.15 in tall, and stretches to 16.64 in.
+
+    preemie: 9-11 in around, 4-5 in tall, stretches to 12 in
+      The hat is too wide and is too tall.
+      No cast-on can mend its height. Make it 35 rounds in all, and check again.
+
+    newborn: 12-13.5 in around, 5-6.5 in tall, stretches to 14.5 in
+      The hat is too wide.
+      Cast on 56 stitches, and it will fit. Use resize to change the counts to match.
+
+    """
+  yarn = "contents: 50% cotton, 50% acrylic\nstitches per inch: 4.5\nrounds per inch: 7\n"
+  expect_check(counted_hat.replace(" (64 sts)", ""), yarn, 1, stdout)
+}
