@@ -924,3 +924,39 @@ test "a suggestion says that the counts have to change with it" with scenarios {
   yarn = "contents: 50% cotton, 50% acrylic\nstitches per inch: 4.5\nrounds per inch: 7\n"
   expect_check(counted_hat.replace(" (64 sts)", ""), yarn, 1, stdout)
 }
+
+// She's sent to `resize` just when typing in the cast-on wouldn't be enough. The size is near the
+// hat on a cast-on that it's `meant` for, so there's often a suggestion.
+test "any suggestion works if it's followed as it's worded" (
+  drawn: Sketch,
+  cast_on: CastOn,
+  has_count: [Bool; 4],
+  asked: CastOn?,
+  meant: CastOn,
+  ball: Ball,
+  size: NearSize,
+) with scenarios {
+  sketch = drawn.shortened()
+  slips = has_count.map(is_counted => if is_counted { some(Nudge(0)) } else { none })
+  tallies = sketch.tallies(cast_on, slips)
+  scenarios.run(main, autostart: false, () => {
+    write_file("pattern", sketch.text(cast_on, tallies))
+    write_file("yarn", ball.text())
+    write_file("hospital", Ward { bands: [size.band("doll", sketch, meant, ball)] }.text())
+    option = asked.map(count => " --cast-on {count}") else ""
+    report = run_command("check pattern yarn hospital{option}").stdout
+    advice = report.cut_text("  Cast on ").1 else return
+    count = advice.cut(' ').0.to_int() else panic("a cast-on is a number")
+
+    write_file("typed", sketch.text(count, tallies))
+    is_enough = run_command("check typed yarn hospital").exit_code == 0
+    hint = if is_enough { "" } else { " Use resize to change the counts to match." }
+    expect advice.ends_with(", and it will fit.{hint}\n")
+
+    recounted = sketch.text(count, sketch.tallies(count, slips))
+    resized = run_command("resize pattern yarn hospital doll --cast-on {count}").stdout
+    expect resized.ends_with(recounted)
+    write_file("recounted", recounted)
+    expect run_command("check recounted yarn hospital").exit_code == 0
+  })
+}
