@@ -1,10 +1,7 @@
 # Notes
 
 ## Open questions about the spec
-- Should a pattern's right counts, such as `(56 sts)`, hold it to its own cast-on? The ticket doesn't
-  say. If they did, a pattern with counts would never get a suggestion, a useful `--cast-on` or another
-  size (rules 5, 11 and 13). So they don't, and rule 4 is taken to be about what I knit. But if I type
-  the suggested cast-on into my file, its counts have to change with it (rule 12). `resize` does both.
+None.
 
 ## Rules that must always hold
 1. Each round uses exactly the stitches that the one before it left. If it can't, I'm told which
@@ -14,8 +11,8 @@
    the stem too.
 3. I'm told that my hat qualifies for a size exactly when it can be sized, and its washed and
    stretched measurements are within that size's band.
-4. A suggested stitch count is a whole number that works with every repeat and decrease. If I cast
-   it on and change nothing else, my hat qualifies for that size.
+4. A suggested stitch count is a whole number that works with every repeat and decrease. If I type
+   it in, change any counts to match and change nothing else, my hat qualifies for that size.
 5. If my counts are right, and a different cast-on is all that my hat needs, I'm given the nearest,
    even if its height is wrong on my present one.
 6. A line or a word that the program doesn't understand is never skipped or guessed at.

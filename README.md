@@ -103,8 +103,13 @@ in place of the measurements, and `rounds` after listing that round:
     Round 29 leaves 48 stitches, but the pattern says 56.
 
 Counts are checked on the cast-on that's in the file.
-- If they're all right, `--cast-on` and the suggestions work just as they would without them, and
-  `resize` rewrites them. If you type another cast-on into the file, change the counts with it.
+- If they're all right, they don't hold the pattern to that cast-on. `--cast-on` and the suggestions
+  work just as they would without them, and `resize` rewrites them. If you type another cast-on into
+  the file, change the counts with it. A suggestion of any but the file's own says so:
+
+      Cast on 56 stitches, and it will fit. Use resize to change the counts to match.
+
+  `resize` with `--cast-on 56` then changes only the cast-on and the counts, and adds its note.
 - If one is wrong or the knitting doesn't reach it, you get no suggestion and no resizing, even if
   another cast-on would fit. Nobody can tell whether the round, the count or the cast-on was mistyped.
   `check` reports on the file's cast-on, whatever `--cast-on` says, and `resize` prints the same, with
@@ -183,9 +188,9 @@ a `Hospital` are plain data, so they can also be built without any text. A hospi
 `allowed_fibers` and `forbidden_fibers`, which cover the kinds of wool and viscose just as the written
 lists do.
 
-A pattern's `stated` counts have to be met on any cast-on. `proofread()` leaves them out if they're all
-right on its own, and the readers call that for you. To do what `check --cast-on 56` does, judge
-`pattern.tried_on(56)`.
+A pattern's `stated` counts are for its own `cast_on`. To do what `check --cast-on 56` does, judge
+`pattern.tried_on(56)`, which sets them aside if they're all right. `with_cast_on(56)` keeps them, as
+typing 56 into the file would.
 
 To resize, call `resize(read_draft(text), yarn, hospital, read_size("preemie", hospital))`, from
 src/resizing.stet. A `Draft` is a pattern together with its text. The answer is `:resized(text, hat)`,
@@ -242,8 +247,8 @@ tested, so these proofs wouldn't catch a round or a count that was misread.
   still qualify.
 
 **Advice**
-- A suggested cast-on is a whole number that works with every round and the finish, and the hat then
-  qualifies for that size. If you type it into a file that has counts, they may have to change too.
+- A suggested cast-on is a whole number that works with every round and the finish. If you type it in,
+  change any counts to match and change nothing else, the hat qualifies for that size.
 - If a hat breaks no rule and any counts are right, but it fits no size, each size gets the nearest
   cast-on up to 10,000 that would qualify, if there is one. A tie goes to the larger.
 - Another number of rounds is suggested only if no cast-on would fit the size and the height is wrong.
@@ -276,8 +281,8 @@ tested, so these proofs wouldn't catch a round or a count that was misread.
   and each fiber's names, group and figures. Every name is tried against every other. The figures
   haven't been checked against real yarn.
 - That a reader accepts all that it should, and reads a round of any length in little memory.
-- The wording of reports, including which round is named as more than twice the cast-on, and when
-  they say where the hat closes.
+- The wording of reports, including which round is named as more than twice the cast-on, when they say
+  where the hat closes, and when they say to change the counts.
 - For resizing: which rounds each line gives and repeats, finding the size by its name, the wording of
   the note, that every count is kept, that the rest of the file stays as it was typed, and that those
   two checks never fail.

@@ -5,7 +5,7 @@ import ./sizes { Band, measure }
 import ./yarns { Fabric }
 
 pub type Remedy =
-  | cast_on(Count)   // Start with this many stitches, and change nothing else.
+  | cast_on(Count)   // Start with this many stitches, and change only the counts, to match.
   | rounds(Count)    // No cast-on can mend the height, which takes this many rounds in all.
   | close_at(Count)  // Likewise, but rounds follow the closing one. Close at this round instead.
 
@@ -27,11 +27,11 @@ spec fn is_right_height(rounds: Count, fabric: Fabric, band: Band) -> Bool {
 }
 
 pub fn advise(pattern: Pattern, fabric: Fabric, band: Band) -> Remedy? {
-  claim if result is some(:cast_on(count)) { fits(pattern.with_cast_on(count), fabric, band) }
+  claim if result is some(:cast_on(count)) { fits(pattern.recast(count), fabric, band) }
 
   // If any cast-on fits, the nearest is suggested.
   claim every other: Count {
-    if fits(pattern.with_cast_on(other), fabric, band) {
+    if fits(pattern.recast(other), fabric, band) {
       result is some(:cast_on(count)) and is_preferred(count, other, pattern.cast_on)
     }
   }
@@ -60,8 +60,7 @@ pub fn advise(pattern: Pattern, fabric: Fabric, band: Band) -> Remedy? {
   // first saves following the pattern for most counts.
   cast_on = nearest(
     pattern.cast_on,
-    count => band.around.has(fabric.width(count))
-      and fits(pattern.with_cast_on(count), fabric, band),
+    count => band.around.has(fabric.width(count)) and fits(pattern.recast(count), fabric, band),
   )
   if cast_on is some(count) { return :cast_on(count) }
 

@@ -82,23 +82,28 @@ pub fn Hospital.judge(self, pattern: Pattern, yarn: Yarn) -> Report {
   Report { progress: pattern.follow(), measurements, verdict }
 }
 
-// A knitter who casts on a suggested count, and changes nothing else, isn't turned away.
+// A knitter who types in a suggested cast-on, changes any counts to match and changes nothing else
+// isn't turned away.
 pub proof fn a_suggestion_qualifies(
   hospital: Hospital,
   pattern: Pattern,
   yarn: Yarn,
   at: Size,
-  count: Count,
+  retyped: Pattern,
 ) {
+  require retyped.without_counts() == pattern.recast(retyped.cast_on), retyped.has_right_counts()
+
   claim if hospital.judge(pattern, yarn) returns first {
-    if hospital.judge(pattern.with_cast_on(count), yarn) returns second {
+    if hospital.judge(retyped, yarn) returns second {
       if first.verdict is :misfit(advice)
           and at < advice.size
-          and advice[at].remedy == :cast_on(count) {
+          and advice[at].remedy == :cast_on(retyped.cast_on) {
         second.verdict is :qualifies(bands) and bands.has(advice[at].band)
       }
     }
   }
+
+  counts_only_stop_the_knitting(retyped)
 }
 
 // Nobody gives up on a hat that another cast-on would save, or changes it by more than she has to.
@@ -110,7 +115,7 @@ pub proof fn no_cast_on_is_overlooked(
   other: Count,
 ) {
   claim if hospital.judge(pattern, yarn) returns first {
-    if hospital.judge(pattern.with_cast_on(other), yarn) returns second {
+    if hospital.judge(pattern.recast(other), yarn) returns second {
       if first.verdict is :misfit(advice)
           and at < advice.size
           and second.verdict is :qualifies(bands)

@@ -37,9 +37,9 @@ fn load<T: Owned>(file: cli.File, reader: fn(Str) -> T fails Mistake) -> T {
 fn run(options: Options) -> Answer {
   match options.command {
     :check(pattern_file, yarn_file, hospital_file) => {
-      pattern = load(pattern_file, read_pattern).tried_on(options.cast_on)
+      pattern = load(pattern_file, read_pattern)
       yarn = load(yarn_file, read_yarn)
-      report = load(hospital_file, read_hospital).judge(pattern, yarn)
+      report = load(hospital_file, read_hospital).judge(pattern.tried_on(options.cast_on), yarn)
       Answer {
         text: wording.describe_report(pattern, report),
         is_good: report.verdict is :qualifies(_),
@@ -47,7 +47,7 @@ fn run(options: Options) -> Answer {
     }
     :rounds(pattern_file) => {
       written = load(pattern_file, read_pattern)
-      pattern = written.with_cast_on(options.cast_on else written.cast_on)
+      pattern = written.proofread().with_cast_on(options.cast_on else written.cast_on)
       progress = pattern.follow()
       Answer { text: wording.describe_progress(pattern, progress), is_good: progress.snag is none }
     }

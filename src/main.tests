@@ -706,15 +706,18 @@ test "a count in the middle of a round is bad input" with scenarios {
   })
 }
 
-test "right counts change no answer, on any cast-on" with scenarios {
+test "right counts change no answer on any cast-on, but for the word on changing them"
+    with scenarios {
   command = each("rounds", "check")
   rest = if command == "check" { " fine hospital" } else { "" }
   option = each("", " --cast-on 60", " --cast-on 72")
   with_examples(() => {
     write_file("counted", counted_hat)
     write_file("fine", "contents: 100% acrylic\nstitches per inch: 5.5")
-    expect run_command("{command} counted{rest}{option}")
-      == run_command("{command} pattern{rest}{option}")
+    plain = run_command("{command} pattern{rest}{option}")
+    stdout =
+      plain.stdout.replace("will fit.", "will fit. Use resize to change the counts to match.")
+    expect run_command("{command} counted{rest}{option}") == CommandResult { ..plain, stdout }
   })
 }
 
@@ -923,6 +926,18 @@ test "a suggestion says that the counts have to change with it" with scenarios {
     """
   yarn = "contents: 50% cotton, 50% acrylic\nstitches per inch: 4.5\nrounds per inch: 7\n"
   expect_check(counted_hat.replace(" (64 sts)", ""), yarn, 1, stdout)
+}
+
+test "a suggestion of the file's own cast-on leaves its counts alone" with scenarios {
+  stdout = """
+    This hat qualifies for no size.
+    Round 29 starts with 60 stitches, but needs a multiple of 8.
+
+    newborn: 12-13.5 in around, 5-6.5 in tall
+      Cast on 64 stitches, and it will fit.
+
+    """
+  expect_answer(counted_hat, "check pattern yarn hospital --cast-on 60", 1, stdout)
 }
 
 // She's sent to `resize` just when typing in the cast-on wouldn't be enough. The size is near the

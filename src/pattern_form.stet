@@ -13,7 +13,6 @@ pub spec fn is_listed(decoration: Decoration, list: Str) -> Bool {
   list != "none" and any item in list.split(',') { bans.names(item.trim(), decoration) }
 }
 
-// The pattern is proofread, so it keeps its stated counts only if they aren't all right.
 pub fn read_pattern(text: Str) -> Pattern fails Mistake {
   // No decoration in the pattern is lost.
   claim if succeeds {
@@ -81,7 +80,7 @@ fn pattern_in(form: Form) -> Pattern {
     // This is required, so that a pompom isn't passed just because nobody thought to mention it.
     decorations: form.required("decorations", read_decorations),
     stated,
-  }.proofread()
+  }
 }
 
 fn read_line(entry: Entry) -> Line {

@@ -34,6 +34,7 @@ pub fn Pattern.with_cast_on(self, cast_on: Count) -> Pattern {
   Pattern { ..self, cast_on }
 }
 
+pub fn Pattern.has_counts(self) -> Bool { @stated.any(count => count is not none) }
 pub fn Pattern.without_counts(self) -> Pattern { Pattern { ..self, stated: [] } }
 
 // The same knitting from another cast-on, with no stated counts.

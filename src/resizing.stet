@@ -49,7 +49,7 @@ pub fn resize(
       and Target(yarn.fabric(), band, hospital.policy.holes).change_for(draft.pattern, bodies, only)
         is some(change)
       and change.is_allowed(draft.pattern, bodies, only)
-      and saved == change.apply(draft.pattern)
+      and saved.proofread() == change.apply(draft.pattern)
   }
 
   // Only the part that a head goes in gains or loses rounds.
@@ -72,10 +72,10 @@ pub fn resize(
   hat = measure(resized, fabric) else panic("a change fits its size")
   text = rewrite(draft, change, "{note_start}{name_of(band)}. {describe_measurements(hat)}")
 
-  // She knits from the text, so that's what has to be right. A wrong count would be kept in
-  // `saved`.
+  // She knits from the text, so that's what has to be right. Proofreading would keep a wrong
+  // count.
   saved = read_pattern(text) catch _ { panic("a resized pattern can be read") }
-  if saved != resized { panic("a resized pattern reads back as it was meant") }
+  if saved.proofread() != resized { panic("a resized pattern reads back as it was meant") }
   if not policy.breaches(saved, yarn).is_empty() { panic("a change adds nothing that's forbidden") }
   :resized(text, hat)
 }

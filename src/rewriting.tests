@@ -10,7 +10,7 @@ const ending = "finish: gather\ndecorations: none"
 fn rewritten(text: Str, change: Change) -> Text {
   draft = read_draft(text)
   new_text = rewrite(draft, change, note)
-  expect read_pattern(new_text) == change.apply(draft.pattern)
+  expect read_pattern(new_text).proofread() == change.apply(draft.pattern)
   new_text
 }
 

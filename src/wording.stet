@@ -10,7 +10,8 @@ import ./rounds { Round, max_count }
 import ./sizes { Band, Measurements, Miss, Span }
 import ./yarns { Inches }
 
-// The verdict, and then the reasons for it. `report` has to be about `pattern`'s rounds.
+// The verdict, and then the reasons for it. `pattern` is as it was written, and `report` has to be
+// about its rounds, on any cast-on.
 pub fn describe_report(pattern: Pattern, report: Report) -> Text {
   var lines: List<Text> = match report.verdict {
     :refused(breaches) =>
@@ -37,7 +38,9 @@ pub fn describe_report(pattern: Pattern, report: Report) -> Text {
   }
 
   if report.verdict is :misfit(advice) {
-    for each in advice { lines.append(describe_advice(each, report.measurements)) }
+    for each in advice {
+      lines.append(describe_advice(pattern, each, report.measurements))
+    }
   }
 
   lines.join("\n") + "\n"
@@ -66,7 +69,7 @@ pub fn describe_measurements(hat: Measurements) -> Text {
   "Washed, it's about {around} in around and {tall} in tall, and stretches to {number(hat.stretched)} in."
 }
 
-fn describe_advice(advice: Advice, measurements: Measurements?) -> List<Text> {
+fn describe_advice(pattern: Pattern, advice: Advice, measurements: Measurements?) -> List<Text> {
   band = advice.band
   stretch = band.stretches_to.map(head => ", stretches to {number(head)} in") else ""
   var lines: List<Text> = [
@@ -78,6 +81,8 @@ fn describe_advice(advice: Advice, measurements: Measurements?) -> List<Text> {
   }
 
   lines.push(match advice.remedy {
+    some(:cast_on(count)) if pattern.has_counts() and count != pattern.cast_on =>
+      "  Cast on {stitches(count)}, and it will fit. Use resize to change the counts to match."
     some(:cast_on(count)) => "  Cast on {stitches(count)}, and it will fit."
     some(:rounds(count)) => "  No cast-on can mend its height. Make it {count.with_noun("round", "rounds")} in all, and check again."
     some(:close_at(round)) =>

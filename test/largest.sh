@@ -83,6 +83,10 @@ grep -qx "This pattern can't be resized for tent." out
 write_pattern 'knit (10000 sts)' '*k2tog* [5000 sts]' > counted
 "$PROGRAM" rounds counted | grep -q '^round 10000  *5000$'
 sed 's/0.1-1000 in around/0.1-0.4 in around/' hospital > narrow
+code=0
+"$PROGRAM" check counted yarn narrow > out || code=$?
+[ "$code" = 1 ]
+grep -q 'Cast on 4 stitches, and it will fit. Use resize to change the counts to match.' out
 expect_resized counted narrow 'round 10000: \*k2tog\* \[2 sts\]'
 
 # Only the last count is wrong, and it isn't passed on the one cast-on that meets it.
