@@ -975,3 +975,18 @@ test "any suggestion works if it's followed as it's worded" (
     expect run_command("check recounted yarn hospital").exit_code == 0
   })
 }
+
+test "a hat that snags before it closes isn't told to lose the height of its cord" with scenarios {
+  stdout = """
+    This hat qualifies for no size.
+    Round 31 starts with 56 stitches, but needs a multiple of 6.
+
+    preemie: 9-11 in around, 4-5 in tall, stretches to 12 in
+      No cast-on that works with this pattern would fit.
+
+    newborn: 12-13.5 in around, 5-6.5 in tall, stretches to 14.5 in
+      No cast-on that works with this pattern would fit.
+
+    """
+  expect_check(topped_with(cord).replace("k5", "k4"), blend, 1, stdout)
+}
