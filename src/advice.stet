@@ -42,6 +42,12 @@ pub fn advise(pattern: Pattern, fabric: Fabric, band: Band) -> Remedy? {
     is_wrong_height and is_right_height(count, fabric, band)
   }
 
+  // Nor is that a guess. The knitting really gets as deep as a head would go.
+  claim if result is some(:rounds(_) | :close_at(_)) {
+    pattern.follow().counts.any(count => 4 * count < pattern.cast_on)
+      or pattern.follow().rounds_done() == pattern.rounds.size
+  }
+
   // If no cast-on fits, and any number of rounds would mend the height, the nearest is suggested.
   claim every other: Count {
     if is_wrong_height
