@@ -75,8 +75,8 @@ None.
 - Of two counts that are equally near the pattern's, the larger is suggested.
 - If no cast-on would fit a size and the rounds that count are the wrong height for it, the number
   nearest to theirs that's the right height is suggested.
-- For a hat that can't be measured, that goes by the closing round if the knitting gets through it,
-  and otherwise by every round.
+- That goes for a hat that can't be measured too, if the knitting gets through its closing round or
+  through every round.
 - A body of just one turn isn't lengthened if yarn-overs would then meet between its turns, and make a
   hole that the hospital doesn't take.
 - `resize` looks at SIZE before what's forbidden or miscounted. Accented capitals, extra spaces and a

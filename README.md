@@ -16,7 +16,7 @@ resize the pattern. It's a library, with a small command, `hatcheck`, that drive
     Round 29 starts with 60 stitches, but needs a multiple of 8.
 
     preemie: 9-11 in around, 4-5 in tall, stretches to 12 in
-      No cast-on can mend its height. Make it 34 rounds in all, and check again.
+      No cast-on that works with this pattern would fit.
 
     newborn: 12-13.5 in around, 5-6.5 in tall, stretches to 14.5 in
       Cast on 64 stitches, and it will fit.
@@ -130,7 +130,8 @@ decoration if the pattern lists it as one. If there are any later rounds, this f
 
 Another cast-on may close at another round, so each is judged by where the hat closes on that count.
 If none fits and the height is wrong, the advice is "Make it close at round 34" when rounds follow the
-closing one, and otherwise "Make it 34 rounds in all".
+closing one, and otherwise "Make it 34 rounds in all". If the knitting stops at a round before the hat
+has closed, its height isn't known, and there's no advice on it. A cast-on that fits is still suggested.
 
 ## Resizing
 `hatcheck resize PATTERN YARN HOSPITAL SIZE` prints your pattern for one of the hospital's sizes, whose
@@ -255,8 +256,7 @@ tested, so these proofs wouldn't catch a round or a count that was misread.
   It's the nearest number up to 10,000 that gives the right height, if there is one. It's the round to
   close at if rounds follow the closing one, and otherwise the total. The hat may still miss in other
   ways.
-- If the knitting stops before the hat closes, as at an uneven round, that height includes any stem. So
-  a hat of the right height may be told to lose rounds. Mend what stopped it, and check again first.
+- There's no advice on height unless the knitting gets through the closing round, or through every round.
 
 **Resizing**
 - You get a report in place of a pattern exactly when something is forbidden, or a count is wrong or

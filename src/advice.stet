@@ -43,14 +43,14 @@ pub fn advise(pattern: Pattern, fabric: Fabric, band: Band) -> Remedy? {
   }
 
   // Nor is that a guess. The knitting really gets as deep as a head would go.
-  claim if result is some(:rounds(_) | :close_at(_)) {
-    pattern.follow().counts.any(count => 4 * count < pattern.cast_on)
-      or pattern.follow().rounds_done() == pattern.rounds.size
-  }
+  spec is_height_known = pattern.follow().counts.any(count => 4 * count < pattern.cast_on)
+    or pattern.follow().rounds_done() == pattern.rounds.size
+  claim if result is some(:rounds(_) | :close_at(_)) { is_height_known }
 
   // If no cast-on fits, and any number of rounds would mend the height, the nearest is suggested.
   claim every other: Count {
-    if is_wrong_height
+    if is_height_known
+        and is_wrong_height
         and is_right_height(other, fabric, band)
         and result is not some(:cast_on(_)) {
       result is some(:rounds(count) | :close_at(count))
@@ -70,7 +70,12 @@ pub fn advise(pattern: Pattern, fabric: Fabric, band: Band) -> Remedy? {
   )
   if cast_on is some(count) { return :cast_on(count) }
 
-  depth = pattern.follow().closing_round() else pattern.rounds.size
+  // If the knitting stops while the hat is open, the rounds that are left may be a crown or a cord.
+  progress = pattern.follow()
+  closing = progress.closing_round()
+  if closing is none and progress.rounds_done() < pattern.rounds.size { return none }
+
+  depth = closing else pattern.rounds.size
   if band.tall.has(fabric.height(depth)) { return none }
   rounds = try nearest(depth, count => band.tall.has(fabric.height(count)))
   if depth < pattern.rounds.size { :close_at(rounds) } else { :rounds(rounds) }

@@ -51,9 +51,15 @@ test "the closing round is to be moved only if another round follows it" {
 test "a hat that can't be measured goes by its closing round, if the knitting gets through it" {
   stem = "rounds 39-60: knit\nround 61: k1"
   expect remedy(64, "rounds 36-38: *k2tog*\n{stem}") is none
-  expect remedy(60, "rounds 36-38: *k2tog*\n{stem}") == :rounds(40)
 
   late = "rounds 36-47: knit\nrounds 48-50: *k2tog*"
   expect remedy(64, "{late}\n{each("round 51: k1", "rounds 51-55: *kfb*")}") == :close_at(40)
   expect remedy(72, late, "graft") == :rounds(40)
+}
+
+test "a hat that stops while it's open gets no advice on height, but may get a cast-on" {
+  expect remedy(60, "rounds 36-38: *k2tog*\nrounds 39-60: knit\nround 61: k1") is none
+  expect remedy(60, "rounds 36-38: *k2tog*\nrounds 39-60: knit") == :cast_on(64)
+  expect remedy(64, "rounds 36-49: knit\nround 50: *k200, k2tog*") is none
+  expect remedy(64, "rounds 36-50: *kfb*") is none
 }

@@ -442,7 +442,9 @@ fn Sketch.remedy(self, cast_on: Int, ball: Ball, band: Band) -> Remedy? {
     return :cast_on(count)
   }
 
+  // She can't tell its height if she's stuck before she has knitted all the rounds that count.
   rounds = @depth(cast_on)
+  if @knit(cast_on).counts.get(rounds) is none { return none }
   if is_within(ball.height(rounds), band.tall) { return none }
   better = try nearest(rounds, count => is_within(ball.height(count), band.tall))
   if @rounds()[rounds..].is_empty() { :rounds(better) } else { :close_at(better) }

@@ -933,11 +933,14 @@ test "a suggestion of the file's own cast-on leaves its counts alone" with scena
     This hat qualifies for no size.
     Round 29 starts with 60 stitches, but needs a multiple of 8.
 
-    newborn: 12-13.5 in around, 5-6.5 in tall
+    preemie: 9-11 in around, 4-5 in tall, stretches to 12 in
+      No cast-on that works with this pattern would fit.
+
+    newborn: 12-13.5 in around, 5-6.5 in tall, stretches to 14.5 in
       Cast on 64 stitches, and it will fit.
 
     """
-  expect_answer(counted_hat, "check pattern yarn hospital --cast-on 60", 1, stdout)
+  expect_check(counted_hat.replace(" (64 sts)", ""), blend, 1, stdout, " --cast-on 60")
 }
 
 // She's sent to `resize` just when typing in the cast-on wouldn't be enough. The size is near the
