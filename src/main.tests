@@ -993,3 +993,11 @@ test "a hat that snags before it closes isn't told to lose the height of its cor
     """
   expect_check(topped_with(cord).replace("k5", "k4"), blend, 1, stdout)
 }
+
+test "resize drops an earlier note that a title has pushed down" with scenarios {
+  earlier = "# Resized for preemie. Washed, it's about 10.92 in around and 4.53 in tall, and stretches to 13.1 in.\n"
+  note = "# Resized for newborn. Washed, it's about 12.48 in around and 5.7 in tall, and stretches to 14.98 in.\n"
+  (title, remark) = ("# My hat\n", "# Resized for the spring drive\n")
+  pattern = title + earlier + remark + plain_hat(56, 22)
+  expect_resizing(pattern, blend, "newborn", 0, note + title + remark + plain_hat(64, 30))
+}
