@@ -52,3 +52,54 @@ test "a pattern is refused if a count is wrong or isn't reached, even if 66 stit
   expect resize(written, worsted(), hospital, hospital.bands[0], each(none, some(66)))
     == :refused(report)
 }
+
+// Her own comments, each of which is a little like a note.
+table Remark   | text: Str {
+  title        | "# My hat"
+  drive        | "# Resized for the spring drive"
+  measured     | "# Mine. Washed, it's about 12 in around"
+  indented     | " # Resized for Ann. Washed, it's about 12 in around"
+  lower_case   | "# resized for Ann. Washed, it's about 12 in around"
+  no_full_stop | "# Resized for Ann Washed, it's about 12 in around"
+}
+
+// A note is one that `resize` really wrote, for a size of that name.
+type Comment = remark(Remark) | note(size: Text)
+
+fn note_for(name: Str, hospital: Hospital) -> Text {
+  band = Band { ..hospital.bands[0], name }
+  :resized(text, _) = resize(read_draft(short), worsted(), hospital, band) else panic("it fits")
+  text.cut('\n').0
+}
+
+test "wherever earlier notes are, only the new one is left, and all else stays as it was typed" (
+  comments: List<(u8, Comment)>,
+  is_crlf: Bool,
+  is_ended: Bool,
+) {
+  hospital = read_hospital(hospital_text)
+  var lines: List<(Text, Bool)> = [
+    ("# A hat that already fits", true),
+    ("cast on: 60", true),
+    ("rounds 1-37: knit", true),
+    ("finish: gather", true),
+    ("decorations: none", true),
+  ]
+  for (place, comment) in comments {
+    lines.insert(1 + Int(place) % lines.size, match comment {
+      :remark(remark) => (remark.text, true)
+      :note(size) => (note_for(size, hospital), false)
+    })
+  }
+
+  ending = if is_crlf { "\r\n" } else { "\n" }
+  var typed = "", expected = note_for("Newborn", hospital) + ending
+  for at, (line, is_hers) in lines {
+    ended: Text = if is_ended or at < lines.size - 1 { "{line}{ending}" } else { line }
+    typed.add(ended)
+    if is_hers { expected.add(ended) }
+  }
+
+  expect resize(read_draft(typed), worsted(), hospital, hospital.bands[0]) is :resized(text, _)
+    and text == expected
+}
