@@ -84,6 +84,7 @@ None.
   that letter.
 - A resized pattern's note ends with LF or CR LF, as my first line does. A byte-order mark stays at
   the very start, before the note.
+- An earlier note is dropped with its own line ending, so the line above it always keeps its own.
 - A number that `resize` changes loses any leading zeros. One that it doesn't change keeps them.
 - A count in brackets is written in digits, with no comma. Spaces in and around it don't matter.
 - A wrong count is reported before a finish that needs an even number. A round that's uneven, or would

@@ -152,11 +152,13 @@ If there's no such line, only the cast-on may change. The body keeps at least tw
 
 Ties go to the larger count and the longer body. With `--cast-on N`, only N is tried.
 
-A note of the new measurements comes first, in place of a first line that begins `# Resized for `. Then
-comes your file, with the new cast-on, its rounds renumbered and its counts worked out afresh. All else
-stays as you typed it, so a comment may still name an old round. If anything is forbidden or a count
-isn't right, you get just what `check` prints. If nothing would qualify, you get "This pattern can't be
-resized for preemie."
+A note of the new measurements comes first, in place of a first line that begins `# Resized for `. Any
+other line that begins so is dropped too, if it contains `. Washed, it's about `. Then comes your file,
+with the new cast-on, its rounds renumbered and its counts worked out afresh. All else stays as you
+typed it, so a comment may still name an old round.
+
+If anything is forbidden or a count isn't right, you get just what `check` prints. If nothing would
+qualify, you get "This pattern can't be resized for preemie."
 
 ## Limits
 - The body is picked by that rule alone, so it may be the ribbing. The crown is never redesigned.
@@ -284,8 +286,8 @@ tested, so these proofs wouldn't catch a round or a count that was misread.
 - The wording of reports, including which round is named as more than twice the cast-on, when they say
   where the hat closes, and when they say to change the counts.
 - For resizing: which rounds each line gives and repeats, finding the size by its name, the wording of
-  the note, that every count is kept, that the rest of the file stays as it was typed, and that those
-  two checks never fail.
+  the note, that earlier notes are dropped, that every count is kept, that the rest of the file stays as
+  it was typed, and that those two checks never fail.
 - The command.
 
 Generated patterns, yarns and hospitals are also given to the library as text, and its whole report is

@@ -3,8 +3,10 @@ import ./changes { Change }
 import ./lines { Line }
 import ./pattern_form { Draft }
 
-// A first line that begins with this is an earlier note.
+// A first line that begins with `note_start` is an earlier note. So is any other that does, if it
+// also has `note_middle`.
 pub const note_start = "# Resized for "
+const note_middle = ". Washed, it's about "
 
 const digits = ascii_set("0123456789")
 
@@ -30,8 +32,14 @@ pub fn rewrite(draft: Draft, change: Change, note: Str) -> Text {
   }
 
   ending = if typed[0].ends_with("\r") { "\r\n" } else { "\n" }
-  if typed[0].starts_with(note_start) { typed.remove(0) }
-  "{marks}{note}{ending}{typed.join("\n")}"
+  var rewritten = "{marks}{note}{ending}"
+  for at, line in typed {
+    if line.starts_with(note_start) and (at == 0 or line.contains(note_middle)) { continue }
+    rewritten.add(line)
+    if at < typed.size - 1 { rewritten.push('\n') }
+  }
+
+  rewritten
 }
 
 // A line's count is in its last pair of brackets.

@@ -83,12 +83,18 @@ test "only a number that changes loses its leading zeros" {
 
 const plain = "cast on: 8\nround 1: knit\n{ending}\n"
 
-test "an earlier note is replaced only if it's the first line" {
+test "a note without measurements is replaced only if it's the first line" {
   same = Change { cast_on: 8 }
   expect rewritten("# Resized for a bear.\n{plain}", same) == "{note}\n{plain}"
 
   kept = each("\n# Resized for a bear.", " # Resized for a bear.", "# resized for a bear.", "#")
   expect rewritten("{kept}\n{plain}", same) == "{note}\n{kept}\n{plain}"
+}
+
+test "a comment isn't taken for the first line because the note above it is dropped" {
+  earlier = "# Resized for a bear. Washed, it's about 9 in around."
+  expect rewritten("{earlier}\n# Resized for a bear.\n{plain}{earlier}", Change { cast_on: 8 })
+    == "{note}\n# Resized for a bear.\n{plain}"
 }
 
 test "a file keeps its line endings, and any byte-order mark stays at its start" {

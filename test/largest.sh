@@ -100,3 +100,9 @@ code=0
 "$PROGRAM" resize miscounted yarn hospital tent --cast-on 2 > resized || code=$?
 [ "$code" = 1 ]
 cmp out resized
+
+# An earlier note follows every line, and only the new one is left.
+sed "a\\
+# Resized for tarp. Washed, it's about 9 in around." counted > noted
+expect_resized noted narrow 'cast on: 4'
+[ "$(grep -c '^# Resized for ' resized)" = 1 ]
