@@ -5,7 +5,11 @@ import ./rounds { Count }
 
 // What each round leaves, for just those that leave under three quarters of the cast-on.
 pub spec fn narrow_rounds(pattern: Pattern) -> [Count] {
-  pattern.follow().counts.filter(count => 4 * count < 3 * pattern.cast_on)
+  narrow(pattern.follow().counts, pattern.cast_on)
+}
+
+spec fn narrow(counts: [Count], cast_on: Count) -> [Count] {
+  counts.filter(count => 4 * count < 3 * cast_on)
 }
 
 // The round of the old pattern that stands for this round of the new. Any in the body would do.
@@ -87,6 +91,34 @@ pub proof fn shape_is_kept(before: Pattern, after: Pattern, body: Body, gain: In
   } else {
     prove after.follow().closing_round() is none
   }
+}
+
+// The body is wide at either length, so every narrow round is below it or above it.
+pub proof fn narrow_rounds_are_kept(before: Pattern, after: Pattern, body: Body, gain: Int) {
+  require is_regrown(before, after, body, gain), body.suits(before.follow().counts)
+
+  claim narrow_rounds(after) == narrow_rounds(before)
+
+  counts_are_kept(before, after, body, gain)
+  counts = before.follow().counts
+  new_counts = after.follow().counts
+  prove new_counts[..body.first] == counts[..body.first]
+  prove new_counts[body.last + gain + 1..] == counts[body.last + 1..]
+  wide_rounds_are_passed(before, body.first, body.last + 1)
+  wide_rounds_are_passed(after, body.first, body.last + gain + 1)
+}
+
+proof fn wide_rounds_are_passed(pattern: Pattern, start: Size, end: Size) {
+  spec counts = pattern.follow().counts
+
+  require start <= end <= counts.size
+  require every round in start..end { 4 * counts[round] >= 3 * pattern.cast_on }
+
+  claim narrow_rounds(pattern)
+    == narrow(counts[..start], pattern.cast_on) + narrow(counts[end..], pattern.cast_on)
+
+  prove counts == counts[..start] + counts[start..end] + counts[end..]
+  filter_none(counts[start..end], count => 4 * count < 3 * pattern.cast_on)
 }
 
 pub spec fn is_first_below(counts: [Count], fewest: Int, round: Int) -> Bool {

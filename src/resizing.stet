@@ -4,9 +4,9 @@ import ./changes { Change, Target }
 import ./holes { longest_run, sample }
 import ./hospitals { Hospital, Report }
 import ./pattern_form { Draft, read_pattern }
-import ./patterns { Pattern }
+import ./patterns { Pattern, counts_only_stop_the_knitting }
 import ./policies { Policy, is_safe }
-import ./regrowth { narrow_rounds }
+import ./regrowth { narrow_rounds, narrow_rounds_are_kept }
 import ./rewriting { note_start, rewrite }
 import ./rounds { Count }
 import ./sizes { Band, Measurements, measure }
@@ -77,6 +77,19 @@ pub fn resize(
   saved = read_pattern(text) catch _ { panic("a resized pattern can be read") }
   if saved.proofread() != resized { panic("a resized pattern reads back as it was meant") }
   if not policy.breaches(saved, yarn).is_empty() { panic("a change adds nothing that's forbidden") }
+
+  proof counts_only_stop_the_knitting(saved)
+  prove narrow_rounds(resized) == narrow_rounds(draft.pattern.recast(change.cast_on)) by {
+    if change.growth is some(growth) {
+      narrow_rounds_are_kept(
+        draft.pattern.recast(change.cast_on),
+        resized,
+        growth.body,
+        growth.gain,
+      )
+    }
+  }
+
   :resized(text, hat)
 }
 
