@@ -118,7 +118,6 @@ proof fn wide_rounds_are_passed(pattern: Pattern, start: Size, end: Size) {
     == narrow(counts[..start], pattern.cast_on) + narrow(counts[end..], pattern.cast_on)
 
   prove counts == counts[..start] + counts[start..end] + counts[end..]
-  filter_none(counts[start..end], count => 4 * count < 3 * pattern.cast_on)
 }
 
 pub spec fn is_first_below(counts: [Count], fewest: Int, round: Int) -> Bool {
