@@ -271,9 +271,9 @@ tested, so these proofs wouldn't catch a round or a count that was misread.
 - If it isn't refused, you get a pattern whenever a cast-on and length of body would qualify, within any
   `--cast-on`. It's the first by the order under "Resizing".
 - The text that you get qualifies for that size, with the measurements that the library gives with it.
-  This rests on two things that aren't proved, but checked on every call: that the text reads back as
-  the pattern that was picked, with no wrong count, and that it has no forbidden hole. If either fails,
-  the program stops.
+- What's said of that text rests on two things that aren't proved, but checked on every call: that it
+  reads back as the pattern that was picked, with no wrong count, and that it has no forbidden hole. If
+  either fails, the program stops.
 
 ## What's only tested
 - The rest of reading the three files: sizes, numbers, rounds and their repeats, a count and the round
@@ -288,7 +288,7 @@ tested, so these proofs wouldn't catch a round or a count that was misread.
 - For resizing: which rounds each line gives and repeats, finding the size by its name, the wording of
   the note, that earlier notes are dropped, that every count is kept, that the rest of the file stays as
   it was typed, and that those two checks never fail.
-- The command.
+- The command, including which cast-on it passes to the library.
 
 Generated patterns, yarns and hospitals are also given to the library as text, and its whole report is
 compared with that of a slow knitter, who works one stitch at a time. Resized patterns are compared

@@ -1,4 +1,5 @@
 # Reviews
+The owner has settled questions 1 to 8 below. README.md and NOTES.md say what holds today.
 
 ## 2027-01-09, at e32d4fa
 **No bug was found.** Some documented behavior could still hurt a knitter, and is listed for the owner.
