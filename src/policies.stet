@@ -72,6 +72,9 @@ pub fn Policy.breaches(self, pattern: Pattern, yarn: Yarn) -> List<Breach> {
   // Only the first of those three lists names any fibers.
   prove every fiber: Fiber { found.has(:fiber(fiber)) == fibers.has(fiber) }
 
+  // Likewise, only the last names any seams.
+  prove every seam: Seam { found.has(:seam(seam)) == seams.has(seam) }
+
   if pattern.widest_hole() is some(hole) {
     // A hole is widest when the hat is on a head.
     width = yarn.fabric().stretched_width(hole.yarn_overs)
