@@ -1,17 +1,47 @@
-// These tests run the real main on a simulated machine that holds the files in examples/.
+// These tests run the real main on a simulated machine.
 import server/scenarios { CommandResult, read_file, run_command, write_file }
 import ./knitter { Ball, CastOn, NearSize, Nudge, Sketch, Ward }
 
-const example_pattern: [u8] = embed "../examples/pattern.txt"
-const example_yarn: [u8] = embed "../examples/yarn.txt"
-const example_hospital: [u8] = embed "../examples/hospital.txt"
+const example_pattern: Str = embed "../examples/pattern.txt"
+const example_yarn: Str = embed "../examples/yarn.txt"
+const example_hospital: Str = embed "../examples/hospital.txt"
 
-fn with_examples(scene: fn()) {
+const acrylic = "contents: 100% acrylic\nstitches per inch: 5"
+const fine_acrylic = "contents: 100% acrylic\nstitches per inch: 5.5"
+
+// The machine's files, each of which is named like its field. They default to those in examples/.
+data Files {
+  pattern: Text = example_pattern,
+  yarn: Text = example_yarn,
+  hospital: Text = example_hospital,
+}
+
+fn with_files(files: Files, scene: fn()) {
   scenarios.run(main, autostart: false, () => {
-    write_file("pattern", example_pattern)
-    write_file("yarn", example_yarn)
-    write_file("hospital", example_hospital)
+    write_file("pattern", files.pattern)
+    write_file("yarn", files.yarn)
+    write_file("hospital", files.hospital)
     scene()
+  })
+}
+
+// The command has to print just this, and leave the pattern's file as it was.
+fn expect_answer(command: Str, files: Files, exit_code: u8, stdout: Str) {
+  with_files(files, () => {
+    expect run_command(command) == CommandResult { exit_code, stdout }
+    expect read_file("pattern") is some(kept) and kept == files.pattern
+  })
+}
+
+// The pattern that's printed also has to qualify, with the measurements in its note.
+fn expect_resized(command: Str, files: Files, stdout: Str) {
+  expect_answer(command, files, 0, stdout)
+
+  (name, some(measurements)) =
+    stdout.lines()[0].trim_prefix("# Resized for ").cut_text(". ") else panic("there's a note")
+  with_files(Files { ..files, pattern: stdout }, () => {
+    checked = run_command("check pattern yarn hospital").stdout
+    expect checked.starts_with("This hat qualifies for: {name}.\n{measurements}\n")
   })
 }
 
@@ -21,9 +51,7 @@ test "check names the sizes that qualify" with scenarios {
     Washed, it's about 12.48 in around and 5.41 in tall, and stretches to 14.98 in.
 
     """
-  with_examples(() => {
-    expect run_command("check pattern yarn hospital") == CommandResult { stdout }
-  })
+  expect_answer("check pattern yarn hospital", Files {}, 0, stdout)
 }
 
 test "check suggests a cast-on for a finer yarn, which then qualifies" with scenarios {
@@ -40,10 +68,9 @@ test "check suggests a cast-on for a finer yarn, which then qualifies" with scen
       Cast on 72 stitches, and it will fit.
 
     """
-  with_examples(() => {
-    write_file("fine", "contents: 100% acrylic\nstitches per inch: 5.5")
-    expect run_command("check pattern fine hospital") == CommandResult { exit_code: 1, stdout }
-    expect run_command("check pattern fine hospital --cast-on 72").stdout
+  with_files(Files { yarn: fine_acrylic }, () => {
+    expect run_command("check pattern yarn hospital") == CommandResult { exit_code: 1, stdout }
+    expect run_command("check pattern yarn hospital --cast-on 72").stdout
       .starts_with("This hat qualifies for: newborn.\n")
   })
 }
@@ -65,11 +92,8 @@ test "check lists all that's forbidden, and any snag, but suggests nothing" with
     Round 37 starts with 66 stitches, but needs a multiple of 4.
 
     """
-  with_examples(() => {
-    write_file("lace", lace)
-    write_file("blend", "contents: 95% acrylic, 5% superwash merino\nstitches per inch: 5")
-    expect run_command("check lace blend hospital") == CommandResult { exit_code: 1, stdout }
-  })
+  yarn = "contents: 95% acrylic, 5% superwash merino\nstitches per inch: 5"
+  expect_answer("check pattern yarn hospital", Files { pattern: lace, yarn }, 1, stdout)
 }
 
 test "rounds lists the stitch counts" with scenarios {
@@ -85,9 +109,7 @@ test "rounds lists the stitch counts" with scenarios {
     round 37       8
 
     """
-  with_examples(() => {
-    expect run_command("rounds pattern") == CommandResult { stdout }
-  })
+  expect_answer("rounds pattern", Files {}, 0, stdout)
 }
 
 test "rounds stops where another cast-on doesn't come out even" with scenarios {
@@ -97,13 +119,11 @@ test "rounds stops where another cast-on doesn't come out even" with scenarios {
     Round 29 starts with 60 stitches, but needs a multiple of 8.
 
     """
-  with_examples(() => {
-    expect run_command("rounds pattern --cast-on 60") == CommandResult { exit_code: 1, stdout }
-  })
+  expect_answer("rounds pattern --cast-on 60", Files {}, 1, stdout)
 }
 
 test "input that can't be read ends with 2, and says where it is" with scenarios {
-  with_examples(() => {
+  with_files(Files {}, () => {
     write_file("bad", "cast on: 8\nround 1: c4f\u{1b}")
     expect run_command("rounds bad") == CommandResult {
       exit_code: 2,
@@ -142,16 +162,6 @@ const one_size = """
   holes: none
   """
 
-// Runs a command on this pattern, with an acrylic yarn.
-fn expect_answer(pattern: Str, command: Str, exit_code: u8, stdout: Str, hospital: Str = one_size) {
-  scenarios.run(main, autostart: false, () => {
-    write_file("pattern", pattern)
-    write_file("yarn", "contents: 100% acrylic\nstitches per inch: 5")
-    write_file("hospital", hospital)
-    expect run_command(command) == CommandResult { exit_code, stdout }
-  })
-}
-
 test "a top-down hat can't be sized, on its own cast-on or on a brim's" with scenarios {
   (option, left) = each(("", 24), (" --cast-on 60", 180))
   stdout = """
@@ -162,7 +172,8 @@ test "a top-down hat can't be sized, on its own cast-on or on a brim's" with sce
       No cast-on that works with this pattern would fit.
 
     """
-  expect_answer(top_down(), "check pattern yarn hospital{option}", 1, stdout)
+  files = Files { pattern: top_down(), yarn: acrylic, hospital: one_size }
+  expect_answer("check pattern yarn hospital{option}", files, 1, stdout)
 }
 
 test "a beret may grow to exactly twice its cast-on" with scenarios {
@@ -183,7 +194,8 @@ test "a beret may grow to exactly twice its cast-on" with scenarios {
     Washed, it's about 12.8 in around and 5.55 in tall, and stretches to 16 in.
 
     """
-  expect_answer(beret, "check pattern yarn hospital", 0, stdout)
+  files = Files { pattern: beret, yarn: acrylic, hospital: one_size }
+  expect_answer("check pattern yarn hospital", files, 0, stdout)
 }
 
 test "a hat that grows too much is given a cast-on on which it doesn't" with scenarios {
@@ -203,7 +215,8 @@ test "a hat that grows too much is given a cast-on on which it doesn't" with sce
       Cast on 62 stitches, and it will fit.
 
     """
-  expect_answer(slouchy, "check pattern yarn hospital", 1, stdout)
+  files = Files { pattern: slouchy, yarn: acrylic, hospital: one_size }
+  expect_answer("check pattern yarn hospital", files, 1, stdout)
 }
 
 test "what's forbidden in a top-down hat comes first, and there's no advice" with scenarios {
@@ -213,7 +226,8 @@ test "what's forbidden in a top-down hat comes first, and there's no advice" wit
     Round 2 leaves 24 stitches, more than twice the cast-on. Only a hat knitted from the brim up can be sized.
 
     """
-  expect_answer(top_down(decorations: "pompom"), "check pattern yarn hospital", 1, stdout)
+  files = Files { pattern: top_down(decorations: "pompom"), yarn: acrylic, hospital: one_size }
+  expect_answer("check pattern yarn hospital", files, 1, stdout)
 }
 
 test "a top-down hat that can't be knitted is only told why not" with scenarios {
@@ -225,7 +239,8 @@ test "a top-down hat that can't be knitted is only told why not" with scenarios 
       No cast-on that works with this pattern would fit.
 
     """
-  expect_answer(top_down(ribbing: "*k3, p2*"), "check pattern yarn hospital", 1, stdout)
+  files = Files { pattern: top_down(ribbing: "*k3, p2*"), yarn: acrylic, hospital: one_size }
+  expect_answer("check pattern yarn hospital", files, 1, stdout)
 }
 
 test "rounds follows a top-down hat like any other" with scenarios {
@@ -240,7 +255,7 @@ test "rounds follows a top-down hat like any other" with scenarios {
     rounds 7-37  64
 
     """
-  expect_answer(top_down(), "rounds pattern", 0, stdout)
+  expect_answer("rounds pattern", Files { pattern: top_down() }, 0, stdout)
 }
 
 const two_sizes = "size preemie: 9-11 in around, 4-5 in tall\n" + one_size
@@ -286,7 +301,8 @@ test "a shallow hat with a stem is told where it closes, and where it should" wi
       No cast-on can mend its height. Make it close at round 34, and check again.
 
     """
-  expect_answer(pattern, "check pattern yarn hospital", 1, stdout)
+  files = Files { pattern, yarn: acrylic, hospital: one_size }
+  expect_answer("check pattern yarn hospital", files, 1, stdout)
 }
 
 test "a cord adds no height, even if it's long and widens again" with scenarios {
@@ -297,7 +313,8 @@ test "a cord adds no height, even if it's long and widens again" with scenarios 
     It closes at round 37, and what comes after adds no height.
 
     """
-  expect_answer(topped_with(stem), "check pattern yarn hospital", 0, stdout)
+  files = Files { pattern: topped_with(stem), yarn: acrylic, hospital: one_size }
+  expect_answer("check pattern yarn hospital", files, 0, stdout)
 }
 
 test "each size's advice leaves the cord out" with scenarios {
@@ -315,7 +332,8 @@ test "each size's advice leaves the cord out" with scenarios {
       Cast on 64 stitches, and it will fit.
 
     """
-  expect_answer(topped_with(cord), "check pattern yarn hospital --cast-on 80", 1, stdout, two_sizes)
+  files = Files { pattern: topped_with(cord), yarn: acrylic, hospital: two_sizes }
+  expect_answer("check pattern yarn hospital --cast-on 80", files, 1, stdout)
 }
 
 test "a hat that stays open at just a quarter is given a cast-on on which it closes"
@@ -338,7 +356,8 @@ test "a hat that stays open at just a quarter is given a cast-on on which it clo
       Cast on 62 stitches, and it will fit.
 
     """
-  expect_answer(pattern, "check pattern yarn hospital", 1, stdout)
+  files = Files { pattern, yarn: acrylic, hospital: one_size }
+  expect_answer("check pattern yarn hospital", files, 1, stdout)
 }
 
 test "a hole in the stem fails the hat" with scenarios {
@@ -349,7 +368,8 @@ test "a hole in the stem fails the hat" with scenarios {
     It closes at round 37, and what comes after adds no height.
 
     """
-  expect_answer(topped_with("round 38: *yo, k2tog*"), "check pattern yarn hospital", 1, stdout)
+  files = Files { pattern: topped_with("round 38: *yo, k2tog*"), yarn: acrylic, hospital: one_size }
+  expect_answer("check pattern yarn hospital", files, 1, stdout)
 }
 
 test "a hat that snags in its stem is advised by its closing round" with scenarios {
@@ -364,7 +384,8 @@ test "a hat that snags in its stem is advised by its closing round" with scenari
       Cast on 64 stitches, and it will fit.
 
     """
-  expect_answer(topped_with(cord), "check pattern yarn hospital --cast-on 72", 1, stdout, two_sizes)
+  files = Files { pattern: topped_with(cord), yarn: acrylic, hospital: two_sizes }
+  expect_answer("check pattern yarn hospital --cast-on 72", files, 1, stdout)
 }
 
 test "appliqué is read with its accent, and reported without it" with scenarios {
@@ -375,25 +396,8 @@ test "appliqué is read with its accent, and reported without it" with scenarios
     Washed, it's about 12.8 in around and 5.55 in tall, and stretches to 16 in.
 
     """
-  expect_answer(topped_with("", "Appliqué"), "check pattern yarn hospital", 1, stdout, hospital)
-}
-
-// Resizes a pattern for a size of the example hospital. If that works, the new pattern has to
-// qualify, with the measurements in its note.
-fn expect_resizing(pattern: Str, yarn: Str, size: Str, exit_code: u8, stdout: Str) {
-  with_examples(() => {
-    write_file("pattern", pattern)
-    write_file("yarn", yarn)
-    expect run_command("resize pattern yarn hospital {size}") == CommandResult { exit_code, stdout }
-    expect read_file("pattern") is some(kept) and kept == pattern
-    if exit_code != 0 { return }
-
-    (name, some(measurements)) =
-      stdout.lines()[0].trim_prefix("# Resized for ").cut_text(". ") else panic("there's a note")
-    write_file("saved", stdout)
-    checked = run_command("check saved yarn hospital").stdout
-    expect checked.starts_with("This hat qualifies for: {name}.\n{measurements}\n")
-  })
+  files = Files { pattern: topped_with("", "Appliqué"), yarn: acrylic, hospital }
+  expect_answer("check pattern yarn hospital", files, 1, stdout)
 }
 
 // The example pattern, with a body that ends at round `end`.
@@ -418,23 +422,24 @@ fn plain_hat(cast_on: Int = 64, end: Int = 28) -> Text {
     """
 }
 
-const blend = "contents: 50% cotton, 50% acrylic\nstitches per inch: 5\n"
-
 test "resize makes a hat smaller" with scenarios {
   note = "# Resized for preemie. Washed, it's about 10.92 in around and 4.53 in tall, and stretches to 13.1 in.\n"
-  expect_resizing(plain_hat(), blend, "preemie", 0, note + plain_hat(56, 22))
+  files = Files { pattern: plain_hat() }
+  expect_resized("resize pattern yarn hospital preemie", files, note + plain_hat(56, 22))
 }
 
 test "resize gives a finer yarn more stitches and more rounds" with scenarios {
   fine = "contents: 100% acrylic\nstitches per inch: 7.5\n"
   note = "# Resized for newborn. Washed, it's about 12.8 in around and 5.8 in tall, and stretches to 16 in.\n"
-  expect_resizing(plain_hat(), fine, "newborn", 0, note + plain_hat(96, 49))
+  files = Files { pattern: plain_hat(), yarn: fine }
+  expect_resized("resize pattern yarn hospital newborn", files, note + plain_hat(96, 49))
 }
 
 test "resize keeps the rounds if it can, and replaces an earlier note" with scenarios {
   earlier = "# Resized for preemie. Washed, it's about 10 in around and 4.5 in tall, and stretches to 12.5 in.\n"
   note = "# Resized for newborn. Washed, it's about 12.48 in around and 5.41 in tall, and stretches to 14.98 in.\n"
-  expect_resizing(earlier + plain_hat(60), blend, "newborn", 0, note + plain_hat())
+  files = Files { pattern: earlier + plain_hat(60) }
+  expect_resized("resize pattern yarn hospital newborn", files, note + plain_hat())
 }
 
 test "resize takes whole turns from a repeat, and leaves all else as it was typed" with scenarios {
@@ -486,7 +491,7 @@ test "resize takes whole turns from a repeat, and leaves all else as it was type
 
     """
   yarn = "contents: 100% acrylic\nstitches per inch: 5.5\nrounds per inch: 7\n"
-  expect_resizing(pattern, yarn, "PREEMIE", 0, stdout)
+  expect_resized("resize pattern yarn hospital PREEMIE", Files { pattern, yarn }, stdout)
 }
 
 test "resize tries only a cast-on that's given, and takes the later of two bodies" with scenarios {
@@ -514,7 +519,8 @@ test "resize tries only a cast-on that's given, and takes the later of two bodie
 
     """
   yarn = "contents: 100% acrylic\nstitches per inch: 6\nrounds per inch: 8\n"
-  expect_resizing(pattern, yarn, "newborn --cast-on 80", 0, stdout)
+  files = Files { pattern, yarn }
+  expect_resized("resize pattern yarn hospital newborn --cast-on 80", files, stdout)
 }
 
 test "resize says what's forbidden just as check does" with scenarios {
@@ -524,20 +530,21 @@ test "resize says what's forbidden just as check does" with scenarios {
   )
   stdout = "This hat can't be accepted in any size.\n  Forbidden fiber: wool\n{last_line}\n"
   yarn = "contents: 90% acrylic, 10% wool\nstitches per inch: 5\n"
-  expect_resizing(plain_hat(), yarn, "preemie{option}", 1, stdout)
+  files = Files { pattern: plain_hat(), yarn }
+  expect_answer("resize pattern yarn hospital preemie{option}", files, 1, stdout)
 }
 
 test "resize says when nothing would qualify" with scenarios {
   pattern = plain_hat().replace("*k6, k2tog*", "(k6, k2tog) 8 times")
-  expect_resizing(pattern, blend, "preemie", 1, "This pattern can't be resized for preemie.\n")
+  stdout = "This pattern can't be resized for preemie.\n"
+  expect_answer("resize pattern yarn hospital preemie", Files { pattern }, 1, stdout)
 }
 
 test "resize lists the hospital's sizes if it's given another, whatever is forbidden"
     with scenarios {
   stderr = "hatcheck: 'toddler' isn't one of the hospital's sizes: preemie, newborn\n"
-  yarn = each(blend, "contents: 100% wool\nstitches per inch: 5")
-  with_examples(() => {
-    write_file("yarn", yarn)
+  yarn = each(example_yarn, "contents: 100% wool\nstitches per inch: 5")
+  with_files(Files { yarn }, () => {
     expect run_command("resize pattern yarn hospital toddler")
       == CommandResult { exit_code: 2, stderr }
   })
@@ -565,22 +572,13 @@ const counted_hat = """
 const wool_blend = "contents: 80% acrylic, 20% wool\nstitches per inch: 5\n"
 const mend = "Mend the pattern so that its counts are right on its own cast-on, and check again."
 
-// Checks a pattern for the example hospital.
-fn expect_check(pattern: Str, yarn: Str, exit_code: u8, stdout: Str, option: Str = "") {
-  with_examples(() => {
-    write_file("pattern", pattern)
-    write_file("yarn", yarn)
-    expect run_command("check pattern yarn hospital{option}") == CommandResult { exit_code, stdout }
-  })
-}
-
 test "a hat with right counts qualifies" with scenarios {
   stdout = """
     This hat qualifies for: newborn.
     Washed, it's about 12.48 in around and 5.41 in tall, and stretches to 14.98 in.
 
     """
-  expect_check(counted_hat, blend, 0, stdout)
+  expect_answer("check pattern yarn hospital", Files { pattern: counted_hat }, 0, stdout)
 }
 
 test "rounds reads counts however they're written" with scenarios {
@@ -609,7 +607,7 @@ test "rounds reads counts however they're written" with scenarios {
     round 13     1
 
     """
-  expect_answer(pattern, "rounds pattern", 0, stdout)
+  expect_answer("rounds pattern", Files { pattern }, 0, stdout)
 }
 
 test "a count catches a slip that still comes out even" with scenarios {
@@ -620,7 +618,7 @@ test "a count catches a slip that still comes out even" with scenarios {
     Round 29 leaves 48 stitches, but the pattern says 56.
 
     """
-  expect_answer(counted_hat.replace("k6", "k2"), "rounds pattern", 1, stdout)
+  expect_answer("rounds pattern", Files { pattern: counted_hat.replace("k6", "k2") }, 1, stdout)
 }
 
 test "check names a wrong count, and gives no measurements" with scenarios {
@@ -639,11 +637,8 @@ test "check names a wrong count, and gives no measurements" with scenarios {
     {mend}
 
     """
-  with_examples(() => {
-    write_file("pattern", pattern)
-    write_file("hospital", example_hospital.replace("size newborn", "# size newborn"))
-    expect run_command("check pattern yarn hospital") == CommandResult { exit_code: 1, stdout }
-  })
+  hospital = example_hospital.replace("size newborn", "# size newborn")
+  expect_answer("check pattern yarn hospital", Files { pattern, hospital }, 1, stdout)
 }
 
 test "what's forbidden is named before a wrong count, on the pattern's own cast-on" with scenarios {
@@ -655,11 +650,8 @@ test "what's forbidden is named before a wrong count, on the pattern's own cast-
     """
   pattern = counted_hat.replace("(8 sts)", "(9 sts)")
   option = each("", " --cast-on 72")
-  if each("check", "resize") == "check" {
-    expect_check(pattern, wool_blend, 1, stdout, option)
-  } else {
-    expect_resizing(pattern, wool_blend, "newborn{option}", 1, stdout)
-  }
+  command = each("check pattern yarn hospital", "resize pattern yarn hospital newborn")
+  expect_answer("{command}{option}", Files { pattern, yarn: wool_blend }, 1, stdout)
 }
 
 test "a count is of its line's last round" with scenarios {
@@ -678,7 +670,7 @@ test "a count is of its line's last round" with scenarios {
     Round 5 leaves 5 stitches, but the pattern says 10.
 
     """
-  expect_answer(pattern, "rounds pattern", 1, stdout)
+  expect_answer("rounds pattern", Files { pattern }, 1, stdout)
 }
 
 test "an uneven round is named in place of its count" with scenarios {
@@ -695,12 +687,12 @@ test "an uneven round is named in place of its count" with scenarios {
     Round 4 starts with 20 stitches, but needs a multiple of 8.
 
     """
-  expect_answer(pattern, "rounds pattern", 1, stdout)
+  expect_answer("rounds pattern", Files { pattern }, 1, stdout)
 }
 
 test "a count in the middle of a round is bad input" with scenarios {
   stderr = "hatcheck: bad: line 2: expected a stitch at '10 sts), p10'\n"
-  with_examples(() => {
+  with_files(Files {}, () => {
     write_file("bad", "cast on: 20\nround 1: k10 (10 sts), p10\nfinish: gather\ndecorations: none")
     expect run_command("rounds bad") == CommandResult { exit_code: 2, stderr }
   })
@@ -709,11 +701,10 @@ test "a count in the middle of a round is bad input" with scenarios {
 test "right counts change no answer on any cast-on, but for the word on changing them"
     with scenarios {
   command = each("rounds", "check")
-  rest = if command == "check" { " fine hospital" } else { "" }
+  rest = if command == "check" { " yarn hospital" } else { "" }
   option = each("", " --cast-on 60", " --cast-on 72")
-  with_examples(() => {
+  with_files(Files { yarn: fine_acrylic }, () => {
     write_file("counted", counted_hat)
-    write_file("fine", "contents: 100% acrylic\nstitches per inch: 5.5")
     plain = run_command("{command} pattern{rest}{option}")
     stdout =
       plain.stdout.replace("will fit.", "will fit. Use resize to change the counts to match.")
@@ -730,7 +721,8 @@ test "another cast-on doesn't hide a wrong count" with scenarios {
     {mend}
 
     """
-  expect_answer(pattern, "check pattern yarn hospital --cast-on 64", 1, stdout)
+  files = Files { pattern, yarn: acrylic, hospital: one_size }
+  expect_answer("check pattern yarn hospital --cast-on 64", files, 1, stdout)
 }
 
 test "a mistyped cast-on is caught by the counts, but not guessed from them" with scenarios {
@@ -741,7 +733,8 @@ test "a mistyped cast-on is caught by the counts, but not guessed from them" wit
     {mend}
 
     """
-  expect_answer(pattern, "check pattern yarn hospital", 1, stdout)
+  files = Files { pattern, yarn: acrylic, hospital: one_size }
+  expect_answer("check pattern yarn hospital", files, 1, stdout)
 }
 
 test "resize keeps the counts, and makes them right for the new size" with scenarios {
@@ -763,7 +756,8 @@ test "resize keeps the counts, and makes them right for the new size" with scena
     decorations: none
 
     """
-  expect_resizing(counted_hat, blend, each("preemie", "preemie --cast-on 56"), 0, stdout)
+  size = each("preemie", "preemie --cast-on 56")
+  expect_resized("resize pattern yarn hospital {size}", Files { pattern: counted_hat }, stdout)
 }
 
 test "resize doesn't write over a count that has caught a slip" with scenarios {
@@ -775,7 +769,8 @@ test "resize doesn't write over a count that has caught a slip" with scenarios {
     ),
   )
   stdout = "This hat qualifies for no size.\n{snag}\n{mend}\n"
-  expect_resizing(pattern, blend, each("preemie", "newborn"), 1, stdout)
+  size = each("preemie", "newborn")
+  expect_answer("resize pattern yarn hospital {size}", Files { pattern }, 1, stdout)
 }
 
 // Its counts are right if round 31 is `*k5, k2tog*`.
@@ -805,7 +800,8 @@ test "rounds still follows another cast-on, and holds it to counts that aren't r
     Round 31 leaves 56 stitches, but the pattern says 48.
 
     """
-  expect_answer(hat_on_56("*k6, k2tog*"), "rounds pattern --cast-on 64", 1, stdout)
+  files = Files { pattern: hat_on_56("*k6, k2tog*") }
+  expect_answer("rounds pattern --cast-on 64", files, 1, stdout)
 }
 
 // The first slip meets every count on 64 stitches, and the second on 60.
@@ -814,14 +810,11 @@ test "a mistyped round is named, though another cast-on would meet its counts" w
     ("*k2, k2tog*", "Round 31 leaves 42 stitches, but the pattern says 48."),
     ("*k3, k2tog*", "Round 31 starts with 56 stitches, but needs a multiple of 5."),
   )
-  yarn = each(blend, "contents: 100% acrylic\nstitches per inch: 5\n")
+  yarn = each(example_yarn, acrylic)
   option = each("", " --cast-on 60", " --cast-on 64")
   stdout = "This hat qualifies for no size.\n{snag}\n{mend}\n"
-  if each("check", "resize") == "check" {
-    expect_check(hat_on_56(round_31), yarn, 1, stdout, option)
-  } else {
-    expect_resizing(hat_on_56(round_31), yarn, "newborn{option}", 1, stdout)
-  }
+  command = each("check pattern yarn hospital", "resize pattern yarn hospital newborn")
+  expect_answer("{command}{option}", Files { pattern: hat_on_56(round_31), yarn }, 1, stdout)
 }
 
 // The size is near the hat that the counts were written for, so they could often be met.
@@ -839,10 +832,8 @@ test "whatever was mistyped, no command or cast-on gets past counts that aren't 
   cast_on = mistyped else meant
   if sketch.bears_out(cast_on, tallies) { return }
 
-  scenarios.run(main, autostart: false, () => {
-    write_file("pattern", sketch.text(cast_on, tallies))
-    write_file("yarn", ball.text())
-    write_file("hospital", Ward { bands: [size.band("doll", sketch, meant, ball)] }.text())
+  hospital = Ward { bands: [size.band("doll", sketch, meant, ball)] }.text()
+  with_files(Files { pattern: sketch.text(cast_on, tallies), yarn: ball.text(), hospital }, () => {
     snag = run_command("rounds pattern").stdout.lines().last() else panic("there's a snag")
     stdout = "This hat qualifies for no size.\n{snag}\n{mend}\n"
     for command in ["check pattern yarn hospital", "resize pattern yarn hospital doll"] {
@@ -875,7 +866,7 @@ test "resize lengthens the part that a head goes in, and not a longer stem" with
     decorations: none
 
     """
-  expect_resizing(pattern, blend, "newborn", 0, stdout)
+  expect_resized("resize pattern yarn hospital newborn", Files { pattern }, stdout)
 }
 
 test "resize takes a body of exactly three quarters of the cast-on, but not of half"
@@ -907,7 +898,7 @@ test "resize takes a body of exactly three quarters of the cast-on, but not of h
     decorations: none
 
     """
-  expect_resizing(pattern, blend, "newborn", 0, stdout)
+  expect_resized("resize pattern yarn hospital newborn", Files { pattern }, stdout)
 }
 
 test "a suggestion says that the counts have to change with it" with scenarios {
@@ -925,7 +916,8 @@ test "a suggestion says that the counts have to change with it" with scenarios {
 
     """
   yarn = "contents: 50% cotton, 50% acrylic\nstitches per inch: 4.5\nrounds per inch: 7\n"
-  expect_check(counted_hat.replace(" (64 sts)", ""), yarn, 1, stdout)
+  files = Files { pattern: counted_hat.replace(" (64 sts)", ""), yarn }
+  expect_answer("check pattern yarn hospital", files, 1, stdout)
 }
 
 test "a suggestion of the file's own cast-on leaves its counts alone" with scenarios {
@@ -940,7 +932,8 @@ test "a suggestion of the file's own cast-on leaves its counts alone" with scena
       Cast on 64 stitches, and it will fit.
 
     """
-  expect_check(counted_hat.replace(" (64 sts)", ""), blend, 1, stdout, " --cast-on 60")
+  files = Files { pattern: counted_hat.replace(" (64 sts)", "") }
+  expect_answer("check pattern yarn hospital --cast-on 60", files, 1, stdout)
 }
 
 // She's sent to `resize` just when typing in the cast-on wouldn't be enough. The size is near the
@@ -957,10 +950,8 @@ test "any suggestion works if it's followed as it's worded" (
   sketch = drawn.shortened()
   slips = has_count.map(is_counted => if is_counted { some(Nudge(0)) } else { none })
   tallies = sketch.tallies(cast_on, slips)
-  scenarios.run(main, autostart: false, () => {
-    write_file("pattern", sketch.text(cast_on, tallies))
-    write_file("yarn", ball.text())
-    write_file("hospital", Ward { bands: [size.band("doll", sketch, meant, ball)] }.text())
+  hospital = Ward { bands: [size.band("doll", sketch, meant, ball)] }.text()
+  with_files(Files { pattern: sketch.text(cast_on, tallies), yarn: ball.text(), hospital }, () => {
     option = asked.map(count => " --cast-on {count}") else ""
     report = run_command("check pattern yarn hospital{option}").stdout
     advice = report.cut_text("  Cast on ").1 else return
@@ -991,7 +982,8 @@ test "a hat that snags before it closes isn't told to lose the height of its cor
       No cast-on that works with this pattern would fit.
 
     """
-  expect_check(topped_with(cord).replace("k5", "k4"), blend, 1, stdout)
+  files = Files { pattern: topped_with(cord).replace("k5", "k4") }
+  expect_answer("check pattern yarn hospital", files, 1, stdout)
 }
 
 test "resize drops an earlier note that a title has pushed down" with scenarios {
@@ -999,5 +991,6 @@ test "resize drops an earlier note that a title has pushed down" with scenarios 
   note = "# Resized for newborn. Washed, it's about 12.48 in around and 5.7 in tall, and stretches to 14.98 in.\n"
   (title, remark) = ("# My hat\n", "# Resized for the spring drive\n")
   pattern = title + earlier + remark + plain_hat(56, 22)
-  expect_resizing(pattern, blend, "newborn", 0, note + title + remark + plain_hat(64, 30))
+  stdout = note + title + remark + plain_hat(64, 30)
+  expect_resized("resize pattern yarn hospital newborn", Files { pattern }, stdout)
 }
