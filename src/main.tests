@@ -261,26 +261,8 @@ test "rounds follows a top-down hat like any other" with scenarios {
 const two_sizes = "size preemie: 9-11 in around, 4-5 in tall\n" + one_size
 const cord = "round 38: *k2tog*\nrounds 39-58: knit"
 
-// A newborn's hat that closes at round 37, and then goes on with `stem`.
-fn topped_with(stem: Str, decorations: Str = "none") -> Text {
-  """
-    cast on: 64
-    rounds 1-8: *k2, p2*
-    rounds 9-28: knit
-    round 29: *k6, k2tog*
-    round 30: knit
-    round 31: *k5, k2tog*
-    round 32: knit
-    round 33: *k4, k2tog*
-    round 34: *k3, k2tog*
-    round 35: *k2, k2tog*
-    round 36: *k1, k2tog*
-    round 37: *k2tog*
-    {stem}
-    finish: gather
-    decorations: {decorations}
-    """
-}
+// The example pattern, which closes at round 37, and then goes on with `stem`.
+fn topped_with(stem: Str) -> Text { example_pattern.replace("finish:", "{stem}\nfinish:") }
 
 test "a shallow hat with a stem is told where it closes, and where it should" with scenarios {
   pattern = """
@@ -396,50 +378,42 @@ test "appliqué is read with its accent, and reported without it" with scenarios
     Washed, it's about 12.8 in around and 5.55 in tall, and stretches to 16 in.
 
     """
-  files = Files { pattern: topped_with("", "Appliqué"), yarn: acrylic, hospital }
+  pattern = example_pattern.replace("decorations: none", "decorations: Appliqué")
+  files = Files { pattern, yarn: acrylic, hospital }
   expect_answer("check pattern yarn hospital", files, 1, stdout)
 }
 
-// The example pattern, with a body that ends at round `end`.
-fn plain_hat(cast_on: Int = 64, end: Int = 28) -> Text {
-  """
-    # A plain newborn hat with a ribbed brim
-    cast on: {cast_on}
-    rounds 1-8: *k2, p2; repeat from * to end
-    rounds 9-{end}: knit
-    round {end + 1}: *k6, k2tog*
-    round {end + 2}: knit
-    round {end + 3}: *k5, k2tog*
-    round {end + 4}: knit
-    round {end + 5}: *k4, k2tog*
-    round {end + 6}: *k3, k2tog*
-    round {end + 7}: *k2, k2tog*
-    round {end + 8}: *k1, k2tog*
-    round {end + 9}: *k2tog*
-    finish: gather
-    decorations: none
+// The example pattern on another cast-on, with a body that ends at round `end` in place of 28.
+fn example_on(cast_on: Int, end: Int = 28) -> Text {
+  var pattern = ""
+  for line in example_pattern.lines() {
+    if line.strip_prefix("round ") is some(rest) and rest.cut(':') is (number, some(work)) {
+      round = number.to_int() else panic("the crown's rounds have a line each")
+      pattern.add("round {round - 28 + end}:{work}\n")
+    } else {
+      pattern.add("{line}\n")
+    }
+  }
 
-    """
+  pattern.replace("cast on: 64", "cast on: {cast_on}").replace("rounds 9-28", "rounds 9-{end}")
 }
 
 test "resize makes a hat smaller" with scenarios {
   note = "# Resized for preemie. Washed, it's about 10.92 in around and 4.53 in tall, and stretches to 13.1 in.\n"
-  files = Files { pattern: plain_hat() }
-  expect_resized("resize pattern yarn hospital preemie", files, note + plain_hat(56, 22))
+  expect_resized("resize pattern yarn hospital preemie", Files {}, note + example_on(56, 22))
 }
 
 test "resize gives a finer yarn more stitches and more rounds" with scenarios {
-  fine = "contents: 100% acrylic\nstitches per inch: 7.5\n"
+  yarn = "contents: 100% acrylic\nstitches per inch: 7.5\n"
   note = "# Resized for newborn. Washed, it's about 12.8 in around and 5.8 in tall, and stretches to 16 in.\n"
-  files = Files { pattern: plain_hat(), yarn: fine }
-  expect_resized("resize pattern yarn hospital newborn", files, note + plain_hat(96, 49))
+  expect_resized("resize pattern yarn hospital newborn", Files { yarn }, note + example_on(96, 49))
 }
 
 test "resize keeps the rounds if it can, and replaces an earlier note" with scenarios {
   earlier = "# Resized for preemie. Washed, it's about 10 in around and 4.5 in tall, and stretches to 12.5 in.\n"
   note = "# Resized for newborn. Washed, it's about 12.48 in around and 5.41 in tall, and stretches to 14.98 in.\n"
-  files = Files { pattern: earlier + plain_hat(60) }
-  expect_resized("resize pattern yarn hospital newborn", files, note + plain_hat())
+  files = Files { pattern: earlier + example_on(60) }
+  expect_resized("resize pattern yarn hospital newborn", files, note + example_pattern)
 }
 
 test "resize takes whole turns from a repeat, and leaves all else as it was typed" with scenarios {
@@ -530,12 +504,11 @@ test "resize says what's forbidden just as check does" with scenarios {
   )
   stdout = "This hat can't be accepted in any size.\n  Forbidden fiber: wool\n{last_line}\n"
   yarn = "contents: 90% acrylic, 10% wool\nstitches per inch: 5\n"
-  files = Files { pattern: plain_hat(), yarn }
-  expect_answer("resize pattern yarn hospital preemie{option}", files, 1, stdout)
+  expect_answer("resize pattern yarn hospital preemie{option}", Files { yarn }, 1, stdout)
 }
 
 test "resize says when nothing would qualify" with scenarios {
-  pattern = plain_hat().replace("*k6, k2tog*", "(k6, k2tog) 8 times")
+  pattern = example_pattern.replace("*k6, k2tog*", "(k6, k2tog) 8 times")
   stdout = "This pattern can't be resized for preemie.\n"
   expect_answer("resize pattern yarn hospital preemie", Files { pattern }, 1, stdout)
 }
@@ -550,24 +523,22 @@ test "resize lists the hospital's sizes if it's given another, whatever is forbi
   })
 }
 
-// The example pattern, with counts.
-const counted_hat = """
-  cast on: 64
-  rounds 1-8: *k2, p2; repeat from * to end
-  rounds 9-28: knit (64 sts)
-  round 29: *k6, k2tog* (56 sts)
-  round 30: knit
-  round 31: *k5, k2tog* (48 sts)
-  round 32: knit
-  round 33: *k4, k2tog* (40 sts)
-  round 34: *k3, k2tog* (32 sts)
-  round 35: *k2, k2tog* (24 sts)
-  round 36: *k1, k2tog* (16 sts)
-  round 37: *k2tog* (8 sts)
-  finish: gather
-  decorations: none
+// The example pattern, with a count after its body and after each round that decreases.
+const counted_hat = example_with_counts()
 
-  """
+fn example_with_counts() -> Text {
+  var text = "", stitches = 64
+  for line in example_pattern.lines() {
+    if line.contains("k2tog") {
+      stitches -= 8
+      text.add("{line} ({stitches} sts)\n")
+    } else {
+      text.add("{line}\n")
+    }
+  }
+
+  text.replace("9-28: knit", "9-28: knit (64 sts)")
+}
 
 const wool_blend = "contents: 80% acrylic, 20% wool\nstitches per inch: 5\n"
 const mend = "Mend the pattern so that its counts are right on its own cast-on, and check again."
@@ -740,6 +711,7 @@ test "a mistyped cast-on is caught by the counts, but not guessed from them" wit
 test "resize keeps the counts, and makes them right for the new size" with scenarios {
   stdout = """
     # Resized for preemie. Washed, it's about 10.92 in around and 4.53 in tall, and stretches to 13.1 in.
+    # A plain newborn hat with a ribbed brim
     cast on: 56
     rounds 1-8: *k2, p2; repeat from * to end
     rounds 9-22: knit (56 sts)
@@ -990,7 +962,7 @@ test "resize drops an earlier note that a title has pushed down" with scenarios 
   earlier = "# Resized for preemie. Washed, it's about 10.92 in around and 4.53 in tall, and stretches to 13.1 in.\n"
   note = "# Resized for newborn. Washed, it's about 12.48 in around and 5.7 in tall, and stretches to 14.98 in.\n"
   (title, remark) = ("# My hat\n", "# Resized for the spring drive\n")
-  pattern = title + earlier + remark + plain_hat(56, 22)
-  stdout = note + title + remark + plain_hat(64, 30)
+  pattern = title + earlier + remark + example_on(56, 22)
+  stdout = note + title + remark + example_on(64, 30)
   expect_resized("resize pattern yarn hospital newborn", Files { pattern }, stdout)
 }
