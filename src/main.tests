@@ -1,13 +1,10 @@
 // These tests run the real main on a simulated machine.
 import server/scenarios { CommandResult, read_file, run_command, write_file }
 import ./knitter { Ball, CastOn, NearSize, Nudge, Sketch, Ward }
-
-const example_pattern: Str = embed "../examples/pattern.txt"
-const example_yarn: Str = embed "../examples/yarn.txt"
-const example_hospital: Str = embed "../examples/hospital.txt"
-
-const acrylic = "contents: 100% acrylic\nstitches per inch: 5"
-const fine_acrylic = "contents: 100% acrylic\nstitches per inch: 5.5"
+import ./sample_files {
+  acrylic, cord, counted_hat, example_hospital, example_on, example_pattern, example_yarn,
+  fine_acrylic, hat_on_56, one_size, top_down, topped_with, two_sizes, wool_blend,
+}
 
 // The machine's files, each of which is named like its field. They default to those in examples/.
 data Files {
@@ -136,32 +133,6 @@ test "input that can't be read ends with 2, and says where it is" with scenarios
   })
 }
 
-// It grows evenly from 8 stitches at the crown to 64, and ends with the ribbing.
-fn top_down(ribbing: Str = "*k2, p2*", decorations: Str = "none") -> Text {
-  """
-    cast on: 8
-    round 1: *kfb*
-    round 2: *k1, kfb*
-    round 3: *k2, kfb*
-    round 4: *k3, kfb*
-    round 5: *k4, kfb*
-    round 6: *k5, kfb*
-    round 7: *k6, kfb*
-    rounds 8-31: knit
-    rounds 32-37: {ribbing}
-    finish: gather
-    decorations: {decorations}
-    """
-}
-
-const one_size = """
-  size newborn: 12-13.5 in around, 5-6.5 in tall
-  forbidden fibers: animal
-  forbidden decorations: pompom
-  seams: flat
-  holes: none
-  """
-
 test "a top-down hat can't be sized, on its own cast-on or on a brim's" with scenarios {
   (option, left) = each(("", 24), (" --cast-on 60", 180))
   stdout = """
@@ -257,12 +228,6 @@ test "rounds follows a top-down hat like any other" with scenarios {
     """
   expect_answer("rounds pattern", Files { pattern: top_down() }, 0, stdout)
 }
-
-const two_sizes = "size preemie: 9-11 in around, 4-5 in tall\n" + one_size
-const cord = "round 38: *k2tog*\nrounds 39-58: knit"
-
-// The example pattern, which closes at round 37, and then goes on with `stem`.
-fn topped_with(stem: Str) -> Text { example_pattern.replace("finish:", "{stem}\nfinish:") }
 
 test "a shallow hat with a stem is told where it closes, and where it should" with scenarios {
   pattern = """
@@ -381,21 +346,6 @@ test "appliqué is read with its accent, and reported without it" with scenarios
   pattern = example_pattern.replace("decorations: none", "decorations: Appliqué")
   files = Files { pattern, yarn: acrylic, hospital }
   expect_answer("check pattern yarn hospital", files, 1, stdout)
-}
-
-// The example pattern on another cast-on, with a body that ends at round `end` in place of 28.
-fn example_on(cast_on: Int, end: Int = 28) -> Text {
-  var pattern = ""
-  for line in example_pattern.lines() {
-    if line.strip_prefix("round ") is some(rest) and rest.cut(':') is (number, some(work)) {
-      round = number.to_int() else panic("the crown's rounds have a line each")
-      pattern.add("round {round - 28 + end}:{work}\n")
-    } else {
-      pattern.add("{line}\n")
-    }
-  }
-
-  pattern.replace("cast on: 64", "cast on: {cast_on}").replace("rounds 9-28", "rounds 9-{end}")
 }
 
 test "resize makes a hat smaller" with scenarios {
@@ -523,24 +473,6 @@ test "resize lists the hospital's sizes if it's given another, whatever is forbi
   })
 }
 
-// The example pattern, with a count after its body and after each round that decreases.
-const counted_hat = example_with_counts()
-
-fn example_with_counts() -> Text {
-  var text = "", stitches = 64
-  for line in example_pattern.lines() {
-    if line.contains("k2tog") {
-      stitches -= 8
-      text.add("{line} ({stitches} sts)\n")
-    } else {
-      text.add("{line}\n")
-    }
-  }
-
-  text.replace("9-28: knit", "9-28: knit (64 sts)")
-}
-
-const wool_blend = "contents: 80% acrylic, 20% wool\nstitches per inch: 5\n"
 const mend = "Mend the pattern so that its counts are right on its own cast-on, and check again."
 
 test "a hat with right counts qualifies" with scenarios {
@@ -743,24 +675,6 @@ test "resize doesn't write over a count that has caught a slip" with scenarios {
   stdout = "This hat qualifies for no size.\n{snag}\n{mend}\n"
   size = each("preemie", "newborn")
   expect_answer("resize pattern yarn hospital {size}", Files { pattern }, 1, stdout)
-}
-
-// Its counts are right if round 31 is `*k5, k2tog*`.
-fn hat_on_56(round_31: Str) -> Text {
-  """
-    cast on: 56
-    rounds 1-8: *k2, p2*
-    rounds 9-30: knit
-    round 31: {round_31} (48 sts)
-    round 32: *k4, k2tog* (40 sts)
-    round 33: *k3, k2tog* (32 sts)
-    round 34: *k2, k2tog* (24 sts)
-    round 35: *k1, k2tog* (16 sts)
-    round 36: *k2tog* (8 sts)
-    finish: gather
-    decorations: none
-
-    """
 }
 
 test "rounds still follows another cast-on, and holds it to counts that aren't right"
