@@ -7,13 +7,13 @@ import ./sample_files {
 }
 
 // The machine's files, each of which is named like its field. They default to those in examples/.
-data Files {
+pub data Files {
   pattern: Text = example_pattern,
   yarn: Text = example_yarn,
   hospital: Text = example_hospital,
 }
 
-fn with_files(files: Files, scene: fn()) {
+pub fn with_files(files: Files, scene: fn()) {
   scenarios.run(main, autostart: false, () => {
     write_file("pattern", files.pattern)
     write_file("yarn", files.yarn)
@@ -23,7 +23,7 @@ fn with_files(files: Files, scene: fn()) {
 }
 
 // The command has to print just this, and leave the pattern's file as it was.
-fn expect_answer(command: Str, files: Files, exit_code: u8, stdout: Str) {
+pub fn expect_answer(command: Str, files: Files, exit_code: u8, stdout: Str) {
   with_files(files, () => {
     expect run_command(command) == CommandResult { exit_code, stdout }
     expect read_file("pattern") is some(kept) and kept == files.pattern
@@ -91,32 +91,6 @@ test "check lists all that's forbidden, and any snag, but suggests nothing" with
     """
   yarn = "contents: 95% acrylic, 5% superwash merino\nstitches per inch: 5"
   expect_answer("check pattern yarn hospital", Files { pattern: lace, yarn }, 1, stdout)
-}
-
-test "rounds lists the stitch counts" with scenarios {
-  stdout = """
-    cast on       64
-    rounds 1-28   64
-    rounds 29-30  56
-    rounds 31-32  48
-    round 33      40
-    round 34      32
-    round 35      24
-    round 36      16
-    round 37       8
-
-    """
-  expect_answer("rounds pattern", Files {}, 0, stdout)
-}
-
-test "rounds stops where another cast-on doesn't come out even" with scenarios {
-  stdout = """
-    cast on      60
-    rounds 1-28  60
-    Round 29 starts with 60 stitches, but needs a multiple of 8.
-
-    """
-  expect_answer("rounds pattern --cast-on 60", Files {}, 1, stdout)
 }
 
 test "input that can't be read ends with 2, and says where it is" with scenarios {
@@ -212,21 +186,6 @@ test "a top-down hat that can't be knitted is only told why not" with scenarios 
     """
   files = Files { pattern: top_down(ribbing: "*k3, p2*"), yarn: acrylic, hospital: one_size }
   expect_answer("check pattern yarn hospital", files, 1, stdout)
-}
-
-test "rounds follows a top-down hat like any other" with scenarios {
-  stdout = """
-    cast on       8
-    round 1      16
-    round 2      24
-    round 3      32
-    round 4      40
-    round 5      48
-    round 6      56
-    rounds 7-37  64
-
-    """
-  expect_answer("rounds pattern", Files { pattern: top_down() }, 0, stdout)
 }
 
 test "a shallow hat with a stem is told where it closes, and where it should" with scenarios {
@@ -484,46 +443,6 @@ test "a hat with right counts qualifies" with scenarios {
   expect_answer("check pattern yarn hospital", Files { pattern: counted_hat }, 0, stdout)
 }
 
-test "rounds reads counts however they're written" with scenarios {
-  pattern = """
-    cast on: 24
-    rounds 1-2: *k1, p1; repeat from * to end. (24 sts)
-    round 3: ssk, knit to last 2 sts, k2tog [22 stitches]
-    round 4: Knit (22 STS).
-    rounds 5-9: repeat rounds 3-4 (16 sts)
-    round 10: (k2, k2tog) 4 times (12 sts)
-    rounds 11-12: [k2tog] to end [3 sts]
-    round 13: k3tog (1 st)
-    finish: gather
-    decorations: none
-    """
-  stdout = """
-    cast on     24
-    rounds 1-2  24
-    rounds 3-4  22
-    rounds 5-6  20
-    rounds 7-8  18
-    round 9     16
-    round 10    12
-    round 11     6
-    round 12     3
-    round 13     1
-
-    """
-  expect_answer("rounds pattern", Files { pattern }, 0, stdout)
-}
-
-test "a count catches a slip that still comes out even" with scenarios {
-  stdout = """
-    cast on      64
-    rounds 1-28  64
-    round 29     48
-    Round 29 leaves 48 stitches, but the pattern says 56.
-
-    """
-  expect_answer("rounds pattern", Files { pattern: counted_hat.replace("k6", "k2") }, 1, stdout)
-}
-
 test "check names a wrong count, and gives no measurements" with scenarios {
   pattern = """
     cast on: 64
@@ -555,50 +474,6 @@ test "what's forbidden is named before a wrong count, on the pattern's own cast-
   option = each("", " --cast-on 72")
   command = each("check pattern yarn hospital", "resize pattern yarn hospital newborn")
   expect_answer("{command}{option}", Files { pattern, yarn: wool_blend }, 1, stdout)
-}
-
-test "a count is of its line's last round" with scenarios {
-  pattern = """
-    cast on: 20
-    rounds 1-3: knit (20 sts)
-    rounds 4-5: *k2tog* (10 sts)
-    finish: graft
-    decorations: none
-    """
-  stdout = """
-    cast on     20
-    rounds 1-3  20
-    round 4     10
-    round 5      5
-    Round 5 leaves 5 stitches, but the pattern says 10.
-
-    """
-  expect_answer("rounds pattern", Files { pattern }, 1, stdout)
-}
-
-test "an uneven round is named in place of its count" with scenarios {
-  pattern = """
-    cast on: 20
-    rounds 1-3: knit (20 sts)
-    round 4: *k6, k2tog* (18 sts)
-    finish: gather
-    decorations: none
-    """
-  stdout = """
-    cast on     20
-    rounds 1-3  20
-    Round 4 starts with 20 stitches, but needs a multiple of 8.
-
-    """
-  expect_answer("rounds pattern", Files { pattern }, 1, stdout)
-}
-
-test "a count in the middle of a round is bad input" with scenarios {
-  stderr = "hatcheck: bad: line 2: expected a stitch at '10 sts), p10'\n"
-  with_files(Files {}, () => {
-    write_file("bad", "cast on: 20\nround 1: k10 (10 sts), p10\nfinish: gather\ndecorations: none")
-    expect run_command("rounds bad") == CommandResult { exit_code: 2, stderr }
-  })
 }
 
 test "right counts change no answer on any cast-on, but for the word on changing them"
@@ -675,19 +550,6 @@ test "resize doesn't write over a count that has caught a slip" with scenarios {
   stdout = "This hat qualifies for no size.\n{snag}\n{mend}\n"
   size = each("preemie", "newborn")
   expect_answer("resize pattern yarn hospital {size}", Files { pattern }, 1, stdout)
-}
-
-test "rounds still follows another cast-on, and holds it to counts that aren't right"
-    with scenarios {
-  stdout = """
-    cast on      64
-    rounds 1-30  64
-    round 31     56
-    Round 31 leaves 56 stitches, but the pattern says 48.
-
-    """
-  files = Files { pattern: hat_on_56("*k6, k2tog*") }
-  expect_answer("rounds pattern --cast-on 64", files, 1, stdout)
 }
 
 // The first slip meets every count on 64 stitches, and the second on 60.
