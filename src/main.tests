@@ -48,6 +48,13 @@ test "input that can't be read ends with 2, and says where it is" with scenarios
   })
 }
 
+test "a yarn whose contents don't add up is bad input" with scenarios {
+  with_files(Files { yarn: "contents: 80% cotton, 15% nylon\nstitches per inch: 5" }, () => {
+    result = run_command("check pattern yarn hospital")
+    expect result.exit_code == 2 and result.stdout == "" and result.stderr.contains("95%")
+  })
+}
+
 // Counts after a round
 
 test "right counts change no answer on any cast-on, but for the word on changing them"

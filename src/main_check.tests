@@ -2,8 +2,8 @@
 import server/scenarios { CommandResult, run_command }
 import ./main { Files, expect_answer, mend, with_files }
 import ./sample_files {
-  acrylic, cord, counted_hat, example_hospital, example_pattern, fine_acrylic, one_size, top_down,
-  topped_with, two_sizes,
+  acrylic, cord, counted_hat, example_hospital, example_pattern, fine_acrylic, newborn_only,
+  one_size, top_down, topped_with, two_sizes,
 }
 
 test "check names the sizes that qualify" with scenarios {
@@ -13,6 +13,40 @@ test "check names the sizes that qualify" with scenarios {
 
     """
   expect_answer("check pattern yarn hospital", Files {}, 0, stdout)
+}
+
+test "a swatch's figures are used, and a band includes its ends" with scenarios {
+  pattern = """
+    cast on: 60
+    rounds 1-6: *k1, p1*
+    rounds 7-32: knit
+    rounds 33-34: *k2tog*
+    round 35: *k3tog*
+    finish: gather
+    decorations: none
+    """
+  yarn = """
+    contents: 70% Pima Cotton, 30% nylon
+    stitches per inch: 5
+    rounds per inch: 7
+    shrinkage: -2%
+    stretch: 25%
+    """
+  hospital = """
+    size small: 11-12.24 in around, 4-5.1 in tall
+    size newborn: 12.24-13.5 in around, 5.1-6.5 in tall, stretches to 15.3 in
+    size large: 12.25-15 in around, 5-7 in tall
+    forbidden fibers: animal, metallic
+    forbidden decorations: pompom, button, bead, tie
+    seams: flat
+    holes: up to 0.25 in
+    """
+  stdout = """
+    This hat qualifies for: small, newborn.
+    Washed, it's about 12.24 in around and 5.1 in tall, and stretches to 15.3 in.
+
+    """
+  expect_answer("check pattern yarn hospital", Files { pattern, yarn, hospital }, 0, stdout)
 }
 
 test "check suggests a cast-on for a finer yarn, which then qualifies" with scenarios {
@@ -36,6 +70,49 @@ test "check suggests a cast-on for a finer yarn, which then qualifies" with scen
   })
 }
 
+test "a hat that narrows in its lowest third is given both widths" with scenarios {
+  pattern = """
+    cast on: 64
+    rounds 1-11: knit
+    round 12: *k2, k2tog*
+    rounds 13-34: knit
+    rounds 35-36: *k2tog*
+    finish: gather
+    decorations: none
+    """
+  stdout = """
+    This hat qualifies for no size.
+    Washed, it's about 9.6-12.8 in around and 5.4 in tall, and stretches to 12 in.
+
+    newborn: 12-13.5 in around, 5-6.5 in tall, stretches to 14.5 in
+      The hat is too narrow and doesn't stretch far enough.
+      No cast-on that works with this pattern would fit.
+
+    """
+  files = Files { pattern, yarn: acrylic, hospital: newborn_only }
+  expect_answer("check pattern yarn hospital", files, 1, stdout)
+}
+
+test "a hat whose finish doesn't pair up is still advised on its height" with scenarios {
+  pattern = """
+    cast on: 60
+    rounds 1-44: knit
+    rounds 45-46: *k2tog*
+    finish: graft
+    decorations: none
+    """
+  stdout = """
+    This hat qualifies for no size.
+    The last round leaves 15 stitches, but the finish needs an even number.
+
+    newborn: 12-13.5 in around, 5-6.5 in tall, stretches to 14.5 in
+      No cast-on can mend its height. Make it 43 rounds in all, and check again.
+
+    """
+  files = Files { pattern, yarn: acrylic, hospital: newborn_only }
+  expect_answer("check pattern yarn hospital", files, 1, stdout)
+}
+
 test "check lists all that's forbidden, and any snag, but suggests nothing" with scenarios {
   lace = """
     cast on: 66
@@ -55,6 +132,39 @@ test "check lists all that's forbidden, and any snag, but suggests nothing" with
     """
   yarn = "contents: 95% acrylic, 5% superwash merino\nstitches per inch: 5"
   expect_answer("check pattern yarn hospital", Files { pattern: lace, yarn }, 1, stdout)
+}
+
+test "check names what an allowed list leaves out, and a hole across two rounds" with scenarios {
+  pattern = """
+    cast on: 64
+    rounds 1-20: knit
+    round 21: *k2tog, yo*
+    round 22: *yo, ssk*
+    rounds 23-34: knit
+    rounds 35-36: *k2tog*
+    finish: three-needle bind-off
+    decorations: bow, Pom-Poms
+    """
+  yarn = "contents: 60% cotton, 30% bamboo, 10% superwash merino\nstitches per inch: 5"
+  hospital = """
+    size newborn: 12-13.5 in around, 5-6.5 in tall, stretches to 14.5 in
+    allowed fibers: plant
+    forbidden fibers: rayon
+    allowed decorations: bow
+    seams: flat
+    holes: up to 0.25 in
+    """
+  stdout = """
+    This hat can't be accepted in any size.
+      Forbidden fiber: superwash wool
+      Forbidden fiber: bamboo
+      Forbidden decoration: pompom
+      Forbidden seam: raised
+      Forbidden hole: about 0.45 in wide, in round 22
+    Washed, it's about 12.24 in around and 5.16 in tall, and stretches to 14.26 in.
+
+    """
+  expect_answer("check pattern yarn hospital", Files { pattern, yarn, hospital }, 1, stdout)
 }
 
 test "appliqué is read with its accent, and reported without it" with scenarios {

@@ -1,7 +1,7 @@
 // Tests of `hatcheck resize`.
 import server/scenarios { CommandResult, run_command }
 import ./main { Files, expect_answer, mend, with_files }
-import ./sample_files { counted_hat, example_on, example_pattern, example_yarn }
+import ./sample_files { acrylic, counted_hat, example_on, example_pattern, example_yarn }
 
 // The pattern that's printed also has to qualify, with the measurements in its note.
 fn expect_resized(command: Str, files: Files, stdout: Str) {
@@ -234,6 +234,36 @@ test "resize keeps the counts, and makes them right for the new size" with scena
     """
   size = each("preemie", "preemie --cast-on 56")
   expect_resized("resize pattern yarn hospital {size}", Files { pattern: counted_hat }, stdout)
+}
+
+test "resize changes only the numbers, however they and the counts are typed" with scenarios {
+  pattern = """
+    # Resized for a doll
+    Cast on: 064
+    rounds 01-04: *k1, p1* [064 sts]
+    round 5: knit
+    round 6: purl
+    rounds 7-34: repeat rounds 5-6. (64 STS)
+    round 35: [k2tog] to end [32 stitches].
+    rounds 36-37: repeat round 35 (8 sts)
+    finish: graft
+    seams: flat
+    decorations: bow
+    """
+  stdout = """
+    # Resized for preemie. Washed, it's about 9.6 in around and 4.65 in tall, and stretches to 12 in.
+    Cast on: 48
+    rounds 01-04: *k1, p1* [48 sts]
+    round 5: knit
+    round 6: purl
+    rounds 7-28: repeat rounds 5-6. (48 STS)
+    round 29: [k2tog] to end [24 stitches].
+    rounds 30-31: repeat round 29 (6 sts)
+    finish: graft
+    seams: flat
+    decorations: bow
+    """
+  expect_resized("resize pattern yarn hospital preemie", Files { pattern, yarn: acrylic }, stdout)
 }
 
 test "resize doesn't write over a count that has caught a slip" with scenarios {

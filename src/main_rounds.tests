@@ -142,3 +142,38 @@ test "rounds still follows another cast-on, and holds it to counts that aren't r
   files = Files { pattern: hat_on_56("*k6, k2tog*") }
   expect_answer("rounds pattern --cast-on 64", files, 1, stdout)
 }
+
+test "right counts don't hold rounds to their own cast-on" with scenarios {
+  pattern = """
+    cast on: 64
+    rounds 1-30: knit (64 sts)
+    round 31: *k6, k2tog* (56 sts)
+    finish: gather
+    decorations: none
+    """
+  stdout = """
+    cast on      72
+    rounds 1-30  72
+    round 31     63
+
+    """
+  expect_answer("rounds pattern --cast-on 72", Files { pattern }, 0, stdout)
+}
+
+test "a wrong count is held against another cast-on's stitches" with scenarios {
+  pattern = """
+    cast on: 64
+    rounds 1-30: knit
+    round 31: *k6, k2tog* (54 sts)
+    finish: gather
+    decorations: none
+    """
+  stdout = """
+    cast on      72
+    rounds 1-30  72
+    round 31     63
+    Round 31 leaves 63 stitches, but the pattern says 54.
+
+    """
+  expect_answer("rounds pattern --cast-on 72", Files { pattern }, 1, stdout)
+}

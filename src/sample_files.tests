@@ -8,6 +8,8 @@ pub const acrylic = "contents: 100% acrylic\nstitches per inch: 5"
 pub const fine_acrylic = "contents: 100% acrylic\nstitches per inch: 5.5"
 pub const wool_blend = "contents: 80% acrylic, 20% wool\nstitches per inch: 5\n"
 
+pub const newborn_only: Text = example_hospital.replace("size preemie", "# size preemie")
+
 pub const one_size = """
   size newborn: 12-13.5 in around, 5-6.5 in tall
   forbidden fibers: animal
