@@ -192,7 +192,7 @@ a `Hospital` are plain data, so they can also be built without any text. A hospi
 lists do.
 
 A pattern's `stated` counts are for its own `cast_on`. To do what `check --cast-on 56` does, judge
-`pattern.tried_on(56)`, which sets them aside if they're all right. `with_cast_on(56)` keeps them, as
+`pattern.recast_if_counts_are_right(56)`, which sets them aside if they're all right. `recast_keeping_counts(56)` keeps them, as
 typing 56 into the file would.
 
 To resize, call `resize(read_draft(text), yarn, hospital, read_size("preemie", hospital))`, from

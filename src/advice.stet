@@ -27,11 +27,13 @@ spec fn is_right_height(rounds: Count, fabric: Fabric, band: Band) -> Bool {
 }
 
 pub fn advise(pattern: Pattern, fabric: Fabric, band: Band) -> Remedy? {
-  claim if result is some(:cast_on(count)) { fits(pattern.recast(count), fabric, band) }
+  claim if result is some(:cast_on(count)) {
+    fits(pattern.recast_without_counts(count), fabric, band)
+  }
 
   // If any cast-on fits, the nearest is suggested.
   claim every other: Count {
-    if fits(pattern.recast(other), fabric, band) {
+    if fits(pattern.recast_without_counts(other), fabric, band) {
       result is some(:cast_on(count)) and is_preferred(count, other, pattern.cast_on)
     }
   }
@@ -66,7 +68,8 @@ pub fn advise(pattern: Pattern, fabric: Fabric, band: Band) -> Remedy? {
   // first saves following the pattern for most counts.
   cast_on = nearest(
     pattern.cast_on,
-    count => band.around.has(fabric.width(count)) and fits(pattern.recast(count), fabric, band),
+    count => band.around.has(fabric.width(count))
+      and fits(pattern.recast_without_counts(count), fabric, band),
   )
   if cast_on is some(count) { return :cast_on(count) }
 

@@ -18,11 +18,12 @@ pub data Change { cast_on: Count, growth: Growth? = none }
 // The changed pattern states no counts, since the old ones may no longer hold.
 pub fn Change.apply(self, pattern: Pattern) -> Pattern {
   claim match @growth {
-    none => result == pattern.recast(@cast_on)
-    some(growth) => is_regrown(pattern.recast(@cast_on), result, growth.body, growth.gain)
+    none => result == pattern.recast_without_counts(@cast_on)
+    some(growth) =>
+      is_regrown(pattern.recast_without_counts(@cast_on), result, growth.body, growth.gain)
   }
 
-  recast = pattern.recast(@cast_on)
+  recast = pattern.recast_without_counts(@cast_on)
   if @growth is some(growth) { with_gain(recast, growth.body, growth.gain) } else { recast }
 }
 
@@ -72,7 +73,9 @@ spec fn Growth.is_allowed(self, pattern: Pattern, possible: [Body]) -> Bool {
 
 pub spec fn Change.is_allowed(self, pattern: Pattern, possible: [Body], only: Count?) -> Bool {
   (only is none or only == @cast_on)
-    and if @growth is some(growth) { growth.is_allowed(pattern.recast(@cast_on), possible) }
+    and if @growth is some(growth) {
+      growth.is_allowed(pattern.recast_without_counts(@cast_on), possible)
+    }
 }
 
 pub spec fn Target.takes_holes(self, pattern: Pattern) -> Bool {
@@ -89,10 +92,9 @@ pub spec fn Target.prefers(self, one: Change, other: Change, pattern: Pattern) -
   is_as_near = is_preferred(one.cast_on, other.cast_on, pattern.cast_on)
   growth = one.growth else return other.growth is not none or is_as_near
   other_growth = other.growth else return false
+  depth = pattern.recast_without_counts(one.cast_on).depth()
   is_as_near
-    and if one.cast_on == other.cast_on {
-      @prefers_gain(growth.gain, other_growth.gain, pattern.recast(one.cast_on).depth())
-    }
+    and if one.cast_on == other.cast_on { @prefers_gain(growth.gain, other_growth.gain, depth) }
 }
 
 // Whether the reported height is nearer the middle of the band, or is as near and no shorter.
@@ -125,25 +127,27 @@ pub fn Target.change_for(self, pattern: Pattern, possible: [Body], only: Count?)
   // No cast-on that would do is passed over.
   prove every other: Change {
     if other.is_allowed(pattern, possible, only) and @takes(other.apply(pattern)) {
+      recast = pattern.recast_without_counts(other.cast_on)
       @tries(other.cast_on, only) and match other.growth {
-        none => fits(pattern.recast(other.cast_on), @fabric, @band)
-        some(growth) => @best_growth(pattern.recast(other.cast_on), possible) is some(best)
-          and @prefers_gain(best.gain, growth.gain, pattern.recast(other.cast_on).depth())
+        none => fits(recast, @fabric, @band)
+        some(growth) => @best_growth(recast, possible) is some(best)
+          and @prefers_gain(best.gain, growth.gain, recast.depth())
       }
     }
   }
 
   kept = nearest(
     pattern.cast_on,
-    count => @tries(count, only) and fits(pattern.recast(count), @fabric, @band),
+    count => @tries(count, only) and fits(pattern.recast_without_counts(count), @fabric, @band),
   )
   if kept is some(cast_on) { return Change { cast_on } }
 
   cast_on = try nearest(
     pattern.cast_on,
-    count => @tries(count, only) and @best_growth(pattern.recast(count), possible) is not none,
+    count => @tries(count, only)
+      and @best_growth(pattern.recast_without_counts(count), possible) is not none,
   )
-  Change { cast_on, growth: @best_growth(pattern.recast(cast_on), possible) }
+  Change { cast_on, growth: @best_growth(pattern.recast_without_counts(cast_on), possible) }
 }
 
 // Testing the brim first saves following the pattern for most counts.

@@ -91,7 +91,8 @@ pub proof fn a_suggestion_qualifies(
   at: Size,
   retyped: Pattern,
 ) {
-  require retyped.without_counts() == pattern.recast(retyped.cast_on), retyped.has_right_counts()
+  require retyped.without_counts() == pattern.recast_without_counts(retyped.cast_on)
+  require retyped.has_right_counts()
 
   claim if hospital.judge(pattern, yarn) returns first {
     if hospital.judge(retyped, yarn) returns second {
@@ -115,7 +116,7 @@ pub proof fn no_cast_on_is_overlooked(
   other: Count,
 ) {
   claim if hospital.judge(pattern, yarn) returns first {
-    if hospital.judge(pattern.recast(other), yarn) returns second {
+    if hospital.judge(pattern.recast_without_counts(other), yarn) returns second {
       if first.verdict is :misfit(advice)
           and at < advice.size
           and second.verdict is :qualifies(bands)
@@ -136,8 +137,8 @@ pub proof fn no_wrong_count_qualifies(
 ) {
   require not pattern.has_right_counts()
 
-  claim pattern.proofread() == pattern
-  claim if hospital.judge(pattern.tried_on(cast_on), yarn) returns report {
+  claim pattern.recast_if_counts_are_right(cast_on) == pattern
+  claim if hospital.judge(pattern.recast_if_counts_are_right(cast_on), yarn) returns report {
     report.verdict is :refused(_) | :miscounted
       and report.measurements is none
       and report.progress == pattern.follow()
@@ -147,13 +148,13 @@ pub proof fn no_wrong_count_qualifies(
   counts_only_stop_the_knitting(pattern)
 }
 
-// Right counts change neither a hat's measurements nor its sizes. Once it's proofread, they change
+// Right counts change neither a hat's measurements nor its sizes. Once they're dropped, they change
 // nothing at all.
 pub proof fn right_counts_change_nothing(hospital: Hospital, pattern: Pattern, yarn: Yarn) {
   require pattern.has_right_counts()
 
   spec plain = Pattern { ..pattern, stated: [] }
-  claim pattern.proofread() == plain
+  claim pattern.recast_if_counts_are_right(none) == plain
   claim if hospital.judge(pattern, yarn) returns report {
     if hospital.judge(plain, yarn) returns plain_report {
       report.measurements == plain_report.measurements

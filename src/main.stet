@@ -39,7 +39,8 @@ fn run(options: Options) -> Answer {
     :check(pattern_file, yarn_file, hospital_file) => {
       pattern = load(pattern_file, read_pattern)
       yarn = load(yarn_file, read_yarn)
-      report = load(hospital_file, read_hospital).judge(pattern.tried_on(options.cast_on), yarn)
+      hospital = load(hospital_file, read_hospital)
+      report = hospital.judge(pattern.recast_if_counts_are_right(options.cast_on), yarn)
       Answer {
         text: wording.describe_report(pattern, report),
         is_good: report.verdict is :qualifies(_),
@@ -47,7 +48,16 @@ fn run(options: Options) -> Answer {
     }
     :rounds(pattern_file) => {
       written = load(pattern_file, read_pattern)
-      pattern = written.proofread().with_cast_on(options.cast_on else written.cast_on)
+      cast_on = options.cast_on else written.cast_on
+
+      // Unlike `check`, this gives no verdict, so it follows that cast-on even if a count is wrong.
+      // The counts are then held against it as they were typed.
+      pattern = if written.has_right_counts() {
+        written.recast_without_counts(cast_on)
+      } else {
+        written.recast_keeping_counts(cast_on)
+      }
+
       progress = pattern.follow()
       Answer { text: wording.describe_progress(pattern, progress), is_good: progress.snag is none }
     }

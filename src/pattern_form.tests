@@ -106,13 +106,13 @@ test "a count that's misplaced, doubled or malformed is refused" {
   expect complaint("round 1: knit\nround 2: {line}").starts_with("line 3: ")
 }
 
-test "proofreading keeps the counts unless the knitting reaches them all, and they're right" {
+test "the counts are kept unless the knitting reaches them all, and they're right" {
   right = with_rounds("round 1: knit (8 sts)\nround 2: k7")
   expect right.stated == [some(8)]
-  expect right.proofread() == with_rounds("round 1: k\nround 2: k7")
+  expect right.recast_if_counts_are_right(none) == with_rounds("round 1: k\nround 2: k7")
 
   wrong = with_rounds("round 1: knit (8 sts)\nround 2: {each("k8", "k7")} (7 sts)")
-  expect wrong.proofread().stated == [some(8), some(7)]
+  expect wrong.recast_if_counts_are_right(none).stated == [some(8), some(7)]
 }
 
 test "a line that repeats a round doesn't take on its count" {

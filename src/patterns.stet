@@ -26,19 +26,8 @@ pub data Pattern {
   stated: List<Count?> = [],  // What it says that each round leaves. This may stop short.
 } where stated.size <= rounds.size
 
-pub fn Pattern.with_cast_on(self, cast_on: Count) -> Pattern {
-  claim result.cast_on == cast_on and result.rounds == @rounds and result.finish == @finish
-  claim result.other_seams == @other_seams and result.decorations == @decorations
-  claim result.stated == @stated
-
-  Pattern { ..self, cast_on }
-}
-
 pub fn Pattern.has_counts(self) -> Bool { @stated.any(count => count is not none) }
 pub fn Pattern.without_counts(self) -> Pattern { Pattern { ..self, stated: [] } }
-
-// The same knitting from another cast-on, with no stated counts.
-pub fn Pattern.recast(self, cast_on: Count) -> Pattern { Pattern { ..self, cast_on, stated: [] } }
 
 // Whether the knitting reaches each round that has a stated count, and leaves just that many.
 pub fn Pattern.has_right_counts(self) -> Bool {
@@ -53,16 +42,26 @@ pub fn Pattern.has_right_counts(self) -> Bool {
   true
 }
 
-// Counts are written for one cast-on. If they're all right on it, they've done their job, and are
-// left out so that the pattern can be followed on others.
-pub fn Pattern.proofread(self) -> Pattern {
-  if @has_right_counts() { @without_counts() } else { self }
+// To recast a pattern is to start the same rounds from another cast-on. This way is like typing it
+// into the file, so counts that were right may no longer be.
+pub fn Pattern.recast_keeping_counts(self, cast_on: Count) -> Pattern {
+  claim result.cast_on == cast_on and result.rounds == @rounds and result.finish == @finish
+  claim result.other_seams == @other_seams and result.decorations == @decorations
+  claim result.stated == @stated
+
+  Pattern { ..self, cast_on }
 }
 
-// What to judge, when another cast-on may be asked for. If the counts aren't right, nobody can tell
-// whether a round, a count or the cast-on was mistyped, so the pattern stays just as it is.
-pub fn Pattern.tried_on(self, cast_on: Count?) -> Pattern {
-  if @has_right_counts() { @recast(cast_on else @cast_on) } else { self }
+// This drops wrong counts too, so it's for a search, once the counts are known to be right.
+pub fn Pattern.recast_without_counts(self, cast_on: Count) -> Pattern {
+  Pattern { ..self, cast_on, stated: [] }
+}
+
+// What to judge, on the cast-on that's asked for or else its own. Right counts have done their job,
+// and are dropped. If they aren't right, nobody can tell whether a round, a count or the cast-on
+// was mistyped, so the pattern stays just as it is.
+pub fn Pattern.recast_if_counts_are_right(self, cast_on: Count?) -> Pattern {
+  if @has_right_counts() { @recast_without_counts(cast_on else @cast_on) } else { self }
 }
 
 pub fn Pattern.has_seam(self, seam: Seam) -> Bool { @finish.seam == seam or @other_seams.has(seam) }

@@ -19,7 +19,7 @@ test "each round starts from what the last one left" {
 test "the knitting stops at the first round that doesn't come out even" {
   pattern = pattern_of([[:k, :k2tog], [:k3tog], [:k]])
   expect pattern.follow() == Progress { counts: [12, 8], snag: :uneven }
-  expect pattern.with_cast_on(13).follow() == Progress { counts: [13], snag: :uneven }
+  expect pattern.recast_keeping_counts(13).follow() == Progress { counts: [13], snag: :uneven }
 }
 
 test "the knitting stops after the first round whose stated count is wrong" {
@@ -31,25 +31,28 @@ test "the knitting stops after the first round whose stated count is wrong" {
 
 test "a wrong count comes before an odd finish, and after a round that can't be knitted" {
   pattern = Pattern { ..pattern_of([[:kfb, :k]], :graft), stated: [18] }
-  expect pattern.with_cast_on(10).follow().snag == :miscounted(18)
-  expect pattern.with_cast_on(11).follow().snag == :uneven
-  expect pattern.with_cast_on(10_000).follow().snag == :too_many
+  expect pattern.recast_keeping_counts(10).follow().snag == :miscounted(18)
+  expect pattern.recast_keeping_counts(11).follow().snag == :uneven
+  expect pattern.recast_keeping_counts(10_000).follow().snag == :too_many
 }
 
 test "a finish that pairs the stitches needs an even number" {
   pattern = pattern_of([[:k2tog]], each(:graft, :three_needle_bind_off))
   expect pattern.follow().snag is none
-  expect pattern.with_cast_on(10).follow().snag == :odd_finish
+  expect pattern.recast_keeping_counts(10).follow().snag == :odd_finish
 }
 
 test "any number of stitches can be gathered or sewn" {
-  expect pattern_of([[:k2tog]], each(:gather, :whip_stitch)).with_cast_on(10).follow().snag is none
+  expect pattern_of([[:k2tog]], each(:gather, :whip_stitch)).recast_keeping_counts(10).follow().snag
+    is none
 }
 
 test "increases can reach the largest count, but not pass it" {
   pattern = pattern_of([[:kfb]])
-  expect pattern.with_cast_on(5000).follow() == Progress { counts: [5000, 10_000], snag: none }
-  expect pattern.with_cast_on(5001).follow() == Progress { counts: [5001], snag: :too_many }
+  expect pattern.recast_keeping_counts(5000).follow()
+    == Progress { counts: [5000, 10_000], snag: none }
+  expect pattern.recast_keeping_counts(5001).follow()
+    == Progress { counts: [5001], snag: :too_many }
 }
 
 test "yarn-overs in a row make one hole, even across repeats and rounds" {

@@ -31,7 +31,7 @@ pub fn resize(
     == not (hospital.policy.breaches(draft.pattern, yarn).is_empty()
       and draft.pattern.has_right_counts())
   claim if result is :refused(report) {
-    report == hospital.judge(draft.pattern.tried_on(only), yarn)
+    report == hospital.judge(draft.pattern.recast_if_counts_are_right(only), yarn)
   }
 
   // The text is a pattern that qualifies for that size, with the measurements that it comes with.
@@ -49,19 +49,20 @@ pub fn resize(
       and Target(yarn.fabric(), band, hospital.policy.holes).change_for(draft.pattern, bodies, only)
         is some(change)
       and change.is_allowed(draft.pattern, bodies, only)
-      and saved.proofread() == change.apply(draft.pattern)
+      and saved.has_right_counts()
+      and saved.without_counts() == change.apply(draft.pattern)
   }
 
   // Only the part that a head goes in gains or loses rounds.
   claim if result is :resized(text, _) {
     read_pattern(text) returns saved
-      and narrow_rounds(saved) == narrow_rounds(draft.pattern.recast(saved.cast_on))
+      and narrow_rounds(saved) == narrow_rounds(draft.pattern.recast_without_counts(saved.cast_on))
   }
 
   // Judging a misfit would search for advice on every size, so only a refusal is judged.
   policy = hospital.policy
   if not policy.breaches(draft.pattern, yarn).is_empty() or not draft.pattern.has_right_counts() {
-    return :refused(hospital.judge(draft.pattern.tried_on(only), yarn))
+    return :refused(hospital.judge(draft.pattern.recast_if_counts_are_right(only), yarn))
   }
 
   fabric = yarn.fabric()
@@ -72,21 +73,19 @@ pub fn resize(
   hat = measure(resized, fabric) else panic("a change fits its size")
   text = rewrite(draft, change, "{note_start}{name_of(band)}. {describe_measurements(hat)}")
 
-  // She knits from the text, so that's what has to be right. Proofreading would keep a wrong
-  // count.
+  // She knits from the text, so that's what has to be right.
   saved = read_pattern(text) catch _ { panic("a resized pattern can be read") }
-  if saved.proofread() != resized { panic("a resized pattern reads back as it was meant") }
+  if not saved.has_right_counts() or saved.without_counts() != resized {
+    panic("a resized pattern reads back as it was meant")
+  }
+
   if not policy.breaches(saved, yarn).is_empty() { panic("a change adds nothing that's forbidden") }
 
   proof counts_only_stop_the_knitting(saved)
-  prove narrow_rounds(resized) == narrow_rounds(draft.pattern.recast(change.cast_on)) by {
+  spec recast = draft.pattern.recast_without_counts(change.cast_on)
+  prove narrow_rounds(resized) == narrow_rounds(recast) by {
     if change.growth is some(growth) {
-      narrow_rounds_are_kept(
-        draft.pattern.recast(change.cast_on),
-        resized,
-        growth.body,
-        growth.gain,
-      )
+      narrow_rounds_are_kept(recast, resized, growth.body, growth.gain)
     }
   }
 

@@ -35,7 +35,7 @@ expect resize_short(worsted(), only: 61) == :impossible
 test "what's forbidden is reported as it's judged, on the cast-on that was asked for" {
   wool = worsted("100% wool")
   only: Count? = each(none, some(61))
-  pattern = read_pattern(short).with_cast_on(only else 40)
+  pattern = read_pattern(short).recast_keeping_counts(only else 40)
   expect resize_short(wool, only) == :refused(read_hospital(hospital_text).judge(pattern, wool))
 }
 

@@ -10,7 +10,8 @@ const ending = "finish: gather\ndecorations: none"
 fn rewritten(text: Str, change: Change) -> Text {
   draft = read_draft(text)
   new_text = rewrite(draft, change, note)
-  expect read_pattern(new_text).proofread() == change.apply(draft.pattern)
+  saved = read_pattern(new_text)
+  expect saved.has_right_counts() and saved.without_counts() == change.apply(draft.pattern)
   new_text
 }
 
