@@ -7,10 +7,10 @@ import ./pattern_form { Draft, read_pattern }
 import ./patterns { Pattern, counts_only_stop_the_knitting }
 import ./policies { Policy, is_safe }
 import ./regrowth { narrow_rounds, narrow_rounds_are_kept }
-import ./rewriting { note_start, rewrite }
+import ./rewriting { rewrite }
 import ./rounds { Count }
 import ./sizes { Band, Measurements, measure }
-import ./wording { describe_measurements, name_of }
+import ./wording { describe_resized }
 import ./yarns { Yarn }
 
 pub type Resizing =
@@ -71,7 +71,7 @@ pub fn resize(
     target.change_for(draft.pattern, possible_bodies(draft.lines), only) else return :impossible
   resized = change.apply(draft.pattern)
   hat = measure(resized, fabric) else panic("a change fits its size")
-  text = rewrite(draft, change, "{note_start}{name_of(band)}. {describe_measurements(hat)}")
+  text = rewrite(draft, change, describe_resized(band, hat))
 
   // She knits from the text, so that's what has to be right.
   saved = read_pattern(text) catch _ { panic("a resized pattern can be read") }

@@ -2,11 +2,8 @@
 import ./changes { Change }
 import ./lines { Line }
 import ./pattern_form { Draft }
-
-// A first line that begins with `note_start` is an earlier note. So is any other that does, if it
-// also has `note_middle`.
-pub const note_start = "# Resized for "
-const note_middle = ". Washed, it's about "
+import ./rounds { Count }
+import ./wording { is_note }
 
 const digits = ascii_set("0123456789")
 
@@ -18,28 +15,43 @@ pub fn rewrite(draft: Draft, change: Change, note: Str) -> Text {
   // Any CR stays on the end of its line.
   var typed: List<Text> = text.split('\n').map(line => copy line)
   cast_on_at = draft.cast_on_line - 1
-  typed[cast_on_at] = with_numbers(typed[cast_on_at], _ => change.cast_on)
+  typed[cast_on_at] = with_new_cast_on(typed[cast_on_at], change)
 
   counts = change.apply(draft.pattern).follow().counts
   for line in draft.lines {
     (work, count) = cut_count(typed[line.number - 1], line)
-
-    // Unless the line repeats other rounds, the numbers after its colon count stitches.
-    end = if line.repeats is none { work.find_or_end(':') } else { work.size }
-    renumbered = with_numbers(work[..end], round => change.renumber(round))
-    recounted = with_numbers(count, _ => counts[change.renumber(line.rounds.last)])
-    typed[line.number - 1] = "{renumbered}{work[end..]}{recounted}"
+    typed[line.number - 1] =
+      with_new_rounds(work, line, change) + with_new_count(count, line, change, counts)
   }
 
+  with_note(typed, "{marks}{note}")
+}
+
+fn with_new_cast_on(typed: Str, change: Change) -> Text { with_numbers(typed, _ => change.cast_on) }
+
+// `work` is a line of rounds as it was typed, up to its count.
+fn with_new_rounds(work: Str, line: Line, change: Change) -> Text {
+  // Unless the line repeats other rounds, the numbers after its colon count stitches.
+  end = if line.repeats is none { work.find_or_end(':') } else { work.size }
+  with_numbers(work[..end], round => change.renumber(round)) + work[end..]
+}
+
+// `counts` are what the changed pattern's rounds leave.
+fn with_new_count(count: Str, line: Line, change: Change, counts: [Count]) -> Text {
+  with_numbers(count, _ => counts[change.renumber(line.rounds.last)])
+}
+
+// Joins the lines below the note, and leaves out any earlier one.
+fn with_note(typed: [Text], note: Str) -> Text {
   ending = if typed[0].ends_with("\r") { "\r\n" } else { "\n" }
-  var rewritten = "{marks}{note}{ending}"
+  var text = "{note}{ending}"
   for at, line in typed {
-    if line.starts_with(note_start) and (at == 0 or line.contains(note_middle)) { continue }
-    rewritten.add(line)
-    if at < typed.size - 1 { rewritten.push('\n') }
+    if is_note(line, is_first: at == 0) { continue }
+    text.add(line)
+    if at < typed.size - 1 { text.push('\n') }
   }
 
-  rewritten
+  text
 }
 
 // A line's count is in its last pair of brackets.

@@ -63,10 +63,26 @@ fn describe_overgrowth(round: Int, left: Int) -> Text {
   "Round {round} leaves {stitches(left)}, more than twice the cast-on. Only a hat knitted from the brim up can be sized."
 }
 
-pub fn describe_measurements(hat: Measurements) -> Text {
+// Knitters' saved patterns hold notes with these words, and `is_note` knows them by nothing else.
+// So if they change, it has to go on knowing the old ones.
+const note_start = "# Resized for "
+const measurements_start = "Washed, it's about "
+
+fn describe_measurements(hat: Measurements) -> Text {
   around = span(Span { low: hat.narrowest, high: hat.brim })
   tall = number(hat.tall)
-  "Washed, it's about {around} in around and {tall} in tall, and stretches to {number(hat.stretched)} in."
+  "{measurements_start}{around} in around and {tall} in tall, and stretches to {number(hat.stretched)} in."
+}
+
+// The comment that heads a resized pattern. It's one line, with no ending.
+pub fn describe_resized(band: Band, hat: Measurements) -> Text {
+  "{note_start}{name_of(band)}. {describe_measurements(hat)}"
+}
+
+// Whether a line of a pattern is an earlier note. Below the first line, a knitter's own comment may
+// begin like one, so it has to give measurements too.
+pub fn is_note(line: Str, is_first: Bool) -> Bool {
+  line.starts_with(note_start) and (is_first or line.contains(". {measurements_start}"))
 }
 
 fn describe_advice(pattern: Pattern, advice: Advice, measurements: Measurements?) -> List<Text> {
@@ -101,7 +117,7 @@ table describe_miss(miss: Miss) -> Str {
   :too_stiff  => "doesn't stretch far enough"
 }
 
-pub fn name_of(band: Band) -> Text { printf.replace_control_chars(band.name) }
+fn name_of(band: Band) -> Text { printf.replace_control_chars(band.name) }
 fn number(length: Inches) -> Text { length.text().without_trailing_zeros() }
 
 fn span(lengths: Span) -> Text {
