@@ -23,7 +23,8 @@ pub fn read_pattern(text: Str) -> Pattern fails Mistake {
     }
   }
 
-  pattern_in(pattern_form(text))
+  (pattern, _) = pattern_in(pattern_form(text))
+  pattern
 }
 
 // A pattern together with the text that it was read from. Its lines are numbered from 1.
@@ -36,82 +37,78 @@ pub type Draft {
 
 pub fn read_draft(text: Str) -> Draft fails Mistake {
   form = pattern_form(text)
-  Draft {
-    text,
-    pattern: pattern_in(form),
-    cast_on_line: form.line_of("cast on") else panic("a pattern has a cast-on"),
-    lines: form.labeled().map(entry => read_line(entry)),
-  }
+  (pattern, lines) = pattern_in(form)
+  cast_on_line = form.line_of("cast on") else panic("a pattern has a cast-on")
+  Draft { text, pattern, cast_on_line, lines }
 }
 
 fn pattern_form(text: Str) -> Form {
   Form(text, ["cast on", "finish", "seams", "decorations"], labeled: ["round", "rounds"])
 }
 
-fn pattern_in(form: Form) -> Pattern {
+// The pattern, and the lines that give its rounds.
+fn pattern_in(form: Form) -> (Pattern, List<Line>) {
   claim if succeeds and form.value("decorations") is some(list) {
     every decoration: Decoration {
-      if is_listed(decoration, list) { result.decorations.has(decoration) }
+      if is_listed(decoration, list) { result.0.decorations.has(decoration) }
     }
   }
 
   cast_on = form.required("cast on", read_count)
 
-  var rounds = List<Frozen<Round>>(), stated = List<Count?>()
+  var rounds = List<Frozen<Round>>(), lines = List<Line>()
   for entry in form.labeled() {
-    (more, count) = entry.read(value => {
-      (work, ending) = notation.cut_count(value)
-      (read_rounds(entry.label, work, rounds), ending)
-    })
-
-    rounds.append(more)
-    if count is not none {
-      stated.grow_to(rounds.size - 1, none)
-      stated.push(count)
-    }
+    (line, cycle) = entry.read(_ => read_line(entry, rounds))
+    rounds.append(List.filled_by(line.rounds.size(), at => cycle[at % cycle.size]))
+    lines.push(line)
   }
 
   if rounds.is_empty() { fail mistake("there's no 'round 1:' line") }
-  Pattern {
+  pattern = Pattern {
     cast_on,
     rounds,
     finish: form.required("finish", read_finish),
     other_seams: form.optional("seams", value => read_list(value, read_seam)) else [],
     // This is required, so that a pompom isn't passed just because nobody thought to mention it.
     decorations: form.required("decorations", read_decorations),
-    stated,
+    stated: stated_counts(lines),
   }
+
+  (pattern, lines)
 }
 
-fn read_line(entry: Entry) -> Line {
+// Reads a line that has to come straight after `earlier`, and the cycle of rounds that it works.
+fn read_line(entry: Entry, earlier: [Frozen<Round>]) -> (Line, List<Frozen<Round>>) {
   (work, count) = notation.cut_count(entry.value)
-  Line {
-    number: entry.line,
-    rounds: read_span(entry.label),
-    repeats: read_repeat(work),
-    has_count: count is not none,
-  }
-}
+  rounds = read_span(entry.label)
+  if rounds.first != earlier.size + 1 { fail mistake("round {earlier.size + 1} should come next") }
 
-// Returns one Round for each of `numbers`, which have to come straight after `earlier`.
-fn read_rounds(numbers: Str, text: Str, earlier: [Frozen<Round>]) -> List<Frozen<Round>> {
-  Range { first, last } = read_span(numbers)
-  if first != earlier.size + 1 { fail mistake("round {earlier.size + 1} should come next") }
-
-  cycle = read_cycle(text, earlier)
-  count = last - first + 1
-  if count < cycle.size {
+  repeats = read_repeat(work)
+  cycle = read_cycle(work, repeats, earlier)
+  if rounds.size() < cycle.size {
     fail mistake("there isn't room to repeat {cycle.size} rounds")
   }
 
-  List.filled_by(count, at => cycle[at % cycle.size])
+  (Line { number: entry.line, rounds, repeats, count }, cycle)
 }
 
-// Reads the rounds that a line works in turn: a new one, or those that `repeat rounds 3-4` names.
-fn read_cycle(text: Str, earlier: [Frozen<Round>]) -> List<Frozen<Round>> {
-  Range { first, last } = read_repeat(text) else return [Frozen.of(notation.read_round(text))]
+// Reads the rounds that a line works in turn: a new one, or those that it repeats.
+fn read_cycle(work: Str, repeats: Range?, earlier: [Frozen<Round>]) -> List<Frozen<Round>> {
+  Range { first, last } = repeats else return [Frozen.of(notation.read_round(work))]
   if last > earlier.size { fail mistake("round {last} hasn't been knitted yet") }
   copy earlier[first - 1..last]
+}
+
+// Each round's count, as far as the last that has one.
+fn stated_counts(lines: [Line]) -> List<Count?> {
+  var stated = List<Count?>()
+  for line in lines {
+    if line.count is none { continue }
+    stated.grow_to(line.rounds.last - 1, none)
+    stated.push(line.count)
+  }
+
+  stated
 }
 
 fn read_repeat(text: Str) -> Range? {

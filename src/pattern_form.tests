@@ -48,6 +48,13 @@ test "only earlier rounds can be repeated, and all of them at least once" {
     == "line 3: there isn't room to repeat 2 rounds"
 }
 
+test "a line with several mistakes is refused for its count, then its rounds, then its work" {
+  expect complaint("rounds 3-2: c4f (0 sts)").ends_with("but found '0'")
+  expect complaint("rounds 3-2: c4f") == "line 2: '3-2' runs backward"
+  expect complaint("round 2: {each("c4f", "repeat rounds 3-2")}")
+    == "line 2: round 1 should come next"
+}
+
 expect complaint("round 1: knit\nround 2: k2, c4f") == "line 3: expected a stitch at 'c4f'"
 
 test "a count is read in each of its forms, after any kind of line" {
@@ -159,6 +166,7 @@ test "a draft knows which line gives the cast-on, and which gives each round" {
 
     rounds 3-7: Repeat rounds 1 - 2.
     round 8: repeat round 4
+    round 9: k8 (8 sts)
     finish: gather
     decorations: none
     """
@@ -168,6 +176,7 @@ test "a draft knows which line gives the cast-on, and which gives each round" {
     Line { number: 2, rounds: Range { first: 1, last: 2 } },
     Line { number: 5, rounds: Range { first: 3, last: 7 }, repeats: Range { first: 1, last: 2 } },
     Line { number: 6, rounds: Range { first: 8, last: 8 }, repeats: Range { first: 4, last: 4 } },
+    Line { number: 7, rounds: Range { first: 9, last: 9 }, count: 8 },
   ]
 }
 

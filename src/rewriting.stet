@@ -19,7 +19,8 @@ pub fn rewrite(draft: Draft, change: Change, note: Str) -> Text {
 
   counts = change.apply(draft.pattern).follow().counts
   for line in draft.lines {
-    (work, count) = cut_count(typed[line.number - 1], line)
+    whole: Str = typed[line.number - 1]
+    (work, count) = if line.count is none { (whole, "") } else { cut_before_last_number(whole) }
     typed[line.number - 1] =
       with_new_rounds(work, line, change) + with_new_count(count, line, change, counts)
   }
@@ -54,11 +55,10 @@ fn with_note(typed: [Text], note: Str) -> Text {
   text
 }
 
-// A line's count is in its last pair of brackets.
-fn cut_count(typed: Str, line: Line) -> (Str, Str) {
-  if not line.has_count { return (typed, "") }
-  start = typed.bytes.find_last_where(byte => byte is '(' | '[') else panic("a count has brackets")
-  (typed[..start], typed[start..])
+fn cut_before_last_number(text: Str) -> (Str, Str) {
+  var start = text.bytes.find_last_where(byte => digits.has(byte)) else panic("there's a number")
+  while start > 0 and digits.has(text[start - 1]) { start -= 1 }
+  (text[..start], text[start..])
 }
 
 fn cut_marks(text: Str) -> (Str, Str) {
