@@ -75,10 +75,11 @@ pub fn advise(pattern: Pattern, fabric: Fabric, band: Band) -> Remedy? {
 
   // If the knitting stops while the hat is open, the rounds that are left may be a crown or a cord.
   progress = pattern.follow()
-  closing = progress.closing_round()
-  if closing is none and progress.rounds_done() < pattern.rounds.size { return none }
+  if progress.rounds_done() < pattern.rounds.size and progress.closing_round() is none {
+    return none
+  }
 
-  depth = closing else pattern.rounds.size
+  depth = pattern.rounds_that_count(progress)
   if band.tall.has(fabric.height(depth)) { return none }
   rounds = try nearest(depth, count => band.tall.has(fabric.height(count)))
   if depth < pattern.rounds.size { :close_at(rounds) } else { :rounds(rounds) }

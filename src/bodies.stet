@@ -65,10 +65,11 @@ pub fn pick_body(possible: [Body], progress: Progress) -> Body? {
     }
   }
 
-  end = progress.closing_round() else progress.counts.size
+  // The closing round counts toward the height, but it can't be part of the body.
+  end = progress.last_open_round()
   possible
     .filter(
-      body => body.last < end and body.is_wide(progress.counts) and body.is_steady(progress.counts)
+      body => body.last <= end and body.is_wide(progress.counts) and body.is_steady(progress.counts)
     )
     .max_by(body => (body.size(), body.first))
 }

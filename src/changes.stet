@@ -191,7 +191,7 @@ fn Target.best_growth(self, pattern: Pattern, possible: [Body]) -> Growth? {
   if progress.snag is not none or progress.overgrown_round() is not none { return none }
 
   body = try pick_body(possible, progress)
-  depth = progress.closing_round() else pattern.rounds.size
+  depth = pattern.rounds_that_count(progress)
   may_grow = @takes_join(pattern, body)
 
   // The lowest third has to end before this round, which moves if it comes after the body.

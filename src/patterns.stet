@@ -170,7 +170,21 @@ pub fn Progress.closing_round(self) -> Int? {
   @counts.find_where(count => 4 * count < @counts[0])
 }
 
+// The last round that's knitted while the hat is still open, or 0 if the first one closes it.
+pub fn Progress.last_open_round(self) -> Int {
+  if @closing_round() is some(round) { round - 1 } else { @rounds_done() }
+}
+
 // How many rounds count toward the height. If none closes the hat, they all do.
+pub fn Pattern.rounds_that_count(self, progress: Progress) -> Count {
+  proved require progress == @follow()
+
+  claim result == @depth()
+
+  progress.closing_round() else @rounds.size
+}
+
+// The claims' own definition of the rounds that count, which is kept apart from the code's.
 pub spec fn Pattern.depth(self) -> Count { @follow().closing_round() else @rounds.size }
 
 // Whether each count is what its round makes of the count before it.

@@ -55,6 +55,14 @@ test "increases can reach the largest count, but not pass it" {
     == Progress { counts: [5001], snag: :too_many }
 }
 
+test "the closing round counts toward the height, and the one before it is the last that's open" {
+  closed = pattern_of([[:k3tog], [:k2tog], [:k]])
+  expect closed.rounds_that_count(closed.follow()) == 2 and closed.follow().last_open_round() == 1
+
+  open = pattern_of([[:k3tog], [:k], [:k]])
+  expect open.rounds_that_count(open.follow()) == 3 and open.follow().last_open_round() == 3
+}
+
 test "yarn-overs in a row make one hole, even across repeats and rounds" {
   expect pattern_of([[:k, :m1, :kfb]]).widest_hole() is none
   expect pattern_of([[:k], [:yo, :k2tog], [:yo, :k2tog]]).widest_hole()

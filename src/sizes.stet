@@ -71,7 +71,7 @@ pub fn measure(pattern: Pattern, fabric: Fabric) -> Measurements? {
     width_at_most_doubles(fabric, pattern.cast_on, count)
   }
 
-  depth = progress.closing_round() else pattern.rounds.size
+  depth = pattern.rounds_that_count(progress)
 
   // The lowest third has to go over the head. Above that, a hat may narrow as it likes.
   fewest = progress.counts[..=depth / 3].min() else panic("there's a cast-on")
