@@ -122,7 +122,7 @@ fn read_fiber_lists(form: Form) -> Lists<Fiber> {
     bans.are_fibers_listed(form, result.allowed, result.forbidden)
   }
 
-  lists = read_lists(form, "fibers", Fiber.all, allowed_fibers, forbidden_fibers)
+  lists = read_lists(form, "fibers", Fiber.all, read_allowed_fiber_name, read_forbidden_fiber_name)
 
   // The proof matches the keys that read_lists builds, and then each list, with those in the claim.
   spec noun = "fibers"
@@ -130,14 +130,14 @@ fn read_fiber_lists(form: Form) -> Lists<Fiber> {
   prove form.value("allowed {noun}") == form.value("allowed fibers")
   prove every fiber: Fiber {
     if form.value("forbidden fibers") is some(list) {
-      bans.lists(list, name => forbidden_fibers(name) returns named and named.has(fiber))
+      bans.lists(list, name => read_forbidden_fiber_name(name) returns named and named.has(fiber))
         == bans.lists(list, name => bans.is_a_name_of(name, fiber))
     }
   }
 
   prove every fiber: Fiber {
     if form.value("allowed fibers") is some(list) {
-      bans.lists(list, name => allowed_fibers(name) returns named and named.has(fiber))
+      bans.lists(list, name => read_allowed_fiber_name(name) returns named and named.has(fiber))
         == bans.lists(list, name => bans.is_main_name_of(name, fiber))
     }
   }
@@ -164,7 +164,8 @@ fn read_decoration_bans(form: Form) -> List<Decoration> {
     }
   }
 
-  lists = read_lists(form, "decorations", Decoration.all, decorations, decorations)
+  lists =
+    read_lists(form, "decorations", Decoration.all, read_decoration_name, read_decoration_name)
 
   // The proof is the same as for fibers.
   spec noun = "decorations"
@@ -172,14 +173,14 @@ fn read_decoration_bans(form: Form) -> List<Decoration> {
   prove form.value("allowed {noun}") == form.value("allowed decorations")
   prove every decoration: Decoration {
     if form.value("forbidden decorations") is some(list) {
-      bans.lists(list, name => decorations(name) returns named and named.has(decoration))
+      bans.lists(list, name => read_decoration_name(name) returns named and named.has(decoration))
         == bans.lists(list, name => bans.names(name, decoration))
     }
   }
 
   prove every decoration: Decoration {
     if form.value("allowed decorations") is some(list) {
-      bans.lists(list, name => decorations(name) returns named and named.has(decoration))
+      bans.lists(list, name => read_decoration_name(name) returns named and named.has(decoration))
         == bans.lists(list, name => bans.names(name, decoration))
     }
   }
@@ -282,7 +283,7 @@ fn read_names<T: Copy + Owned>(
   lists.flat_map(named => named)
 }
 
-fn decorations(name: Str) -> List<Decoration> {
+fn read_decoration_name(name: Str) -> List<Decoration> {
   claim if succeeds {
     every decoration: Decoration { result.has(decoration) == bans.names(name, decoration) }
   }
@@ -290,7 +291,7 @@ fn decorations(name: Str) -> List<Decoration> {
   [read_decoration(name)]
 }
 
-fn forbidden_fibers(name: Str) -> List<Fiber> {
+fn read_forbidden_fiber_name(name: Str) -> List<Fiber> {
   claim if succeeds {
     every fiber: Fiber { result.has(fiber) == bans.is_a_name_of(name, fiber) }
   }
@@ -299,7 +300,7 @@ fn forbidden_fibers(name: Str) -> List<Fiber> {
 }
 
 // This takes none of a fiber's other names, since allowing merino mustn't allow all wool.
-fn allowed_fibers(name: Str) -> List<Fiber> {
+fn read_allowed_fiber_name(name: Str) -> List<Fiber> {
   claim if succeeds {
     every fiber: Fiber { result.has(fiber) == bans.is_main_name_of(name, fiber) }
   }
