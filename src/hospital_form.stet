@@ -57,6 +57,25 @@ fn read_policy(form: Form) -> Policy {
   }
 }
 
+// A policy is read only if every name in each of its lists is known.
+pub proof fn no_name_is_passed_over(form: Form) {
+  spec is_read = read_policy(form) returns _
+
+  claim if is_read and form.value("allowed fibers") is some(list) {
+    bans.knows(list, name => read_allowed_fiber_name(name) returns _)
+  }
+
+  claim if is_read and form.value("forbidden fibers") is some(list) {
+    bans.knows(list, name => read_forbidden_fiber_name(name) returns _)
+  }
+
+  claim every key in ["allowed decorations", "forbidden decorations"] {
+    if is_read and form.value(key) is some(list) {
+      bans.knows(list, name => read_decoration_name(name) returns _)
+    }
+  }
+}
+
 fn read_bands(form: Form) -> List<Band> {
   var bands = List<Band>(), names = Set<Text>()
   for entry in form.labeled() {
@@ -122,39 +141,9 @@ fn read_fiber_lists(form: Form) -> Lists<Fiber> {
     bans.are_fibers_listed(form, result.allowed, result.forbidden)
   }
 
-  lists = read_lists(form, "fibers", Fiber.all, read_allowed_fiber_name, read_forbidden_fiber_name)
-
-  // The proof matches the keys that read_lists builds, and then each list, with those in the claim.
-  spec noun = "fibers"
-  prove form.value("forbidden {noun}") == form.value("forbidden fibers")
-  prove form.value("allowed {noun}") == form.value("allowed fibers")
-  prove every fiber: Fiber {
-    if form.value("forbidden fibers") is some(list) {
-      bans.lists(list, name => read_forbidden_fiber_name(name) returns named and named.has(fiber))
-        == bans.lists(list, name => bans.is_a_name_of(name, fiber))
-    }
-  }
-
-  prove every fiber: Fiber {
-    if form.value("allowed fibers") is some(list) {
-      bans.lists(list, name => read_allowed_fiber_name(name) returns named and named.has(fiber))
-        == bans.lists(list, name => bans.is_main_name_of(name, fiber))
-    }
-  }
-
-  prove every fiber: Fiber {
-    if form.value("forbidden fibers") is some(list) {
-      lists.forbidden.has(fiber) == bans.lists(list, name => bans.is_a_name_of(name, fiber))
-    }
-  }
-
-  prove every fiber: Fiber {
-    if form.value("allowed fibers") is some(list) {
-      lists.allowed.has(fiber) == bans.lists(list, name => bans.is_main_name_of(name, fiber))
-    }
-  }
-
-  lists
+  allowed = form.optional("allowed fibers", read_allowed_fibers)
+  forbidden = form.optional("forbidden fibers", read_forbidden_fibers)
+  lists_of("fibers", Fiber.all, allowed, forbidden)
 }
 
 fn read_decoration_bans(form: Form) -> List<Decoration> {
@@ -164,41 +153,9 @@ fn read_decoration_bans(form: Form) -> List<Decoration> {
     }
   }
 
-  lists =
-    read_lists(form, "decorations", Decoration.all, read_decoration_name, read_decoration_name)
-
-  // The proof is the same as for fibers.
-  spec noun = "decorations"
-  prove form.value("forbidden {noun}") == form.value("forbidden decorations")
-  prove form.value("allowed {noun}") == form.value("allowed decorations")
-  prove every decoration: Decoration {
-    if form.value("forbidden decorations") is some(list) {
-      bans.lists(list, name => read_decoration_name(name) returns named and named.has(decoration))
-        == bans.lists(list, name => bans.names(name, decoration))
-    }
-  }
-
-  prove every decoration: Decoration {
-    if form.value("allowed decorations") is some(list) {
-      bans.lists(list, name => read_decoration_name(name) returns named and named.has(decoration))
-        == bans.lists(list, name => bans.names(name, decoration))
-    }
-  }
-
-  // Without these two, the proof takes a long search.
-  prove every decoration: Decoration {
-    lists.forbidden.has(decoration)
-      == (form.value("forbidden decorations") is some(list)
-        and bans.lists(list, name => bans.names(name, decoration)))
-  }
-
-  prove every decoration: Decoration {
-    lists.allowed.has(decoration)
-      != (form.value("allowed decorations") is some(list)
-        and not bans.lists(list, name => bans.names(name, decoration)))
-  }
-
-  lists.banned(Decoration.all)
+  allowed = form.optional("allowed decorations", read_decorations)
+  forbidden = form.optional("forbidden decorations", read_decorations)
+  lists_of("decorations", Decoration.all, allowed, forbidden).banned(Decoration.all)
 }
 
 data Lists<T> { allowed: List<T>, forbidden: List<T> }
@@ -213,51 +170,47 @@ fn Lists.banned<T: Copy + Equal + Owned>(self, all: [T]) -> List<T> {
 }
 
 // One of the two lists may be left out, and then it bans nothing.
-fn read_lists<T: Copy + Equal + Owned>(
-  form: Form,
+fn lists_of<T: Copy + Owned>(
   noun: Str,
   all: [T],
-  read_allowed: fn(Str) -> List<T> fails Mistake,
-  read_forbidden: fn(Str) -> List<T> fails Mistake,
+  allowed: List<T>?,
+  forbidden: List<T>?,
 ) -> Lists<T> {
-  spec allowed_list = form.value("allowed {noun}")
-  spec forbidden_list = form.value("forbidden {noun}")
-
-  claim if succeeds {
-    every each in all {
-      result.allowed.has(each)
-        == if allowed_list is some(list) {
-          bans.lists(list, name => read_allowed(name) returns named and named.has(each))
-        } else {
-          true
-        }
-    }
-  }
-
-  claim if succeeds {
-    every each in all {
-      result.forbidden.has(each)
-        == (forbidden_list is some(list)
-          and bans.lists(list, name => read_forbidden(name) returns named and named.has(each)))
-    }
-  }
-
-  // No name is passed over.
-  claim if succeeds and allowed_list is some(list) {
-    bans.knows(list, name => read_allowed(name) returns _)
-  }
-
-  claim if succeeds and forbidden_list is some(list) {
-    bans.knows(list, name => read_forbidden(name) returns _)
-  }
-
-  allowed = form.optional("allowed {noun}", value => read_names(value, all, read_allowed))
-  forbidden = form.optional("forbidden {noun}", value => read_names(value, all, read_forbidden))
   if allowed is none and forbidden is none {
     fail mistake("there's no 'allowed {noun}:' or 'forbidden {noun}:' line")
   }
 
   Lists { allowed: allowed else copy all, forbidden: forbidden else [] }
+}
+
+fn read_allowed_fibers(list: Str) -> List<Fiber> {
+  claim if succeeds {
+    every fiber: Fiber {
+      result.has(fiber) == bans.lists(list, name => bans.is_main_name_of(name, fiber))
+    }
+  }
+
+  read_names(list, Fiber.all, read_allowed_fiber_name)
+}
+
+fn read_forbidden_fibers(list: Str) -> List<Fiber> {
+  claim if succeeds {
+    every fiber: Fiber {
+      result.has(fiber) == bans.lists(list, name => bans.is_a_name_of(name, fiber))
+    }
+  }
+
+  read_names(list, Fiber.all, read_forbidden_fiber_name)
+}
+
+fn read_decorations(list: Str) -> List<Decoration> {
+  claim if succeeds {
+    every decoration: Decoration {
+      result.has(decoration) == bans.lists(list, name => bans.names(name, decoration))
+    }
+  }
+
+  read_names(list, Decoration.all, read_decoration_name)
 }
 
 fn read_names<T: Copy + Owned>(
