@@ -153,8 +153,8 @@ fn read_decoration_bans(form: Form) -> List<Decoration> {
     }
   }
 
-  allowed = form.optional("allowed decorations", read_decorations)
-  forbidden = form.optional("forbidden decorations", read_decorations)
+  allowed = form.optional("allowed decorations", read_listed_decorations)
+  forbidden = form.optional("forbidden decorations", read_listed_decorations)
   lists_of("decorations", Decoration.all, allowed, forbidden).banned(Decoration.all)
 }
 
@@ -203,7 +203,7 @@ fn read_forbidden_fibers(list: Str) -> List<Fiber> {
   read_names(list, Fiber.all, read_forbidden_fiber_name)
 }
 
-fn read_decorations(list: Str) -> List<Decoration> {
+fn read_listed_decorations(list: Str) -> List<Decoration> {
   claim if succeeds {
     every decoration: Decoration {
       result.has(decoration) == bans.lists(list, name => bans.names(name, decoration))
