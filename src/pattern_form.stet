@@ -23,8 +23,7 @@ pub fn read_pattern(text: Str) -> Pattern fails Mistake {
     }
   }
 
-  (pattern, _) = pattern_in(pattern_form(text))
-  pattern
+  pattern_in(pattern_form(text), _ => {})
 }
 
 // A pattern together with the text that it was read from. Its lines are numbered from 1.
@@ -37,7 +36,8 @@ pub type Draft {
 
 pub fn read_draft(text: Str) -> Draft fails Mistake {
   form = pattern_form(text)
-  (pattern, lines) = pattern_in(form)
+  var lines = List<Line>()
+  pattern = pattern_in(form, line => lines.push(line))
   cast_on_line = form.line_of("cast on") else panic("a pattern has a cast-on")
   Draft { text, pattern, cast_on_line, lines }
 }
@@ -46,35 +46,38 @@ fn pattern_form(text: Str) -> Form {
   Form(text, ["cast on", "finish", "seams", "decorations"], labeled: ["round", "rounds"])
 }
 
-// The pattern, and the lines that give its rounds.
-fn pattern_in(form: Form) -> (Pattern, List<Line>) {
+// Each line of rounds is passed to `on_line`, since only a draft needs to keep them.
+fn pattern_in(form: Form, on_line: fn(Line)) -> Pattern {
   claim if succeeds and form.value("decorations") is some(list) {
     every decoration: Decoration {
-      if is_listed(decoration, list) { result.0.decorations.has(decoration) }
+      if is_listed(decoration, list) { result.decorations.has(decoration) }
     }
   }
 
   cast_on = form.required("cast on", read_count)
 
-  var rounds = List<Frozen<Round>>(), lines = List<Line>()
+  var rounds = List<Frozen<Round>>(), stated = List<Count?>()
   for entry in form.labeled() {
     (line, cycle) = entry.read(_ => read_line(entry, rounds))
-    rounds.append(List.filled_by(line.rounds.size(), at => cycle[at % cycle.size]))
-    lines.push(line)
+    for at in 0..line.rounds.size() { rounds.push(cycle[at % cycle.size]) }
+    if line.count is not none {
+      stated.grow_to(rounds.size - 1, none)
+      stated.push(line.count)
+    }
+
+    on_line(line)
   }
 
   if rounds.is_empty() { fail mistake("there's no 'round 1:' line") }
-  pattern = Pattern {
+  Pattern {
     cast_on,
     rounds,
     finish: form.required("finish", read_finish),
     other_seams: form.optional("seams", value => read_list(value, read_seam)) else [],
     // This is required, so that a pompom isn't passed just because nobody thought to mention it.
     decorations: form.required("decorations", read_decorations),
-    stated: stated_counts(lines),
+    stated,
   }
-
-  (pattern, lines)
 }
 
 // Reads a line that has to come straight after `earlier`, and the cycle of rounds that it works.
@@ -97,18 +100,6 @@ fn read_cycle(work: Str, repeats: Range?, earlier: [Frozen<Round>]) -> List<Froz
   Range { first, last } = repeats else return [Frozen.of(notation.read_round(work))]
   if last > earlier.size { fail mistake("round {last} hasn't been knitted yet") }
   copy earlier[first - 1..last]
-}
-
-// Each round's count, as far as the last that has one.
-fn stated_counts(lines: [Line]) -> List<Count?> {
-  var stated = List<Count?>()
-  for line in lines {
-    if line.count is none { continue }
-    stated.grow_to(line.rounds.last - 1, none)
-    stated.push(line.count)
-  }
-
-  stated
 }
 
 fn read_repeat(text: Str) -> Range? {
