@@ -1,6 +1,6 @@
-// Compares `resize` with a slow resizer, who goes by README.md. She writes out the pattern for
-// every cast-on and every length of body, and has each one checked. She shares no code with it but
-// what `check` runs.
+// Compares `resize` with a slow resizer, who goes by README.md and NOTES.md. She writes out the
+// pattern for every cast-on and every length of body, and has each one checked. She shares no code
+// with it but what `check` runs.
 import ./hospitals { Hospital }
 import ./pattern_form { read_draft, read_pattern }
 import ./policies { Policy }
